@@ -1,0 +1,160 @@
+// Carries direction and speed through a machine's connections. It knows nothing of where they are.
+import ./fraction { Fraction, Positive, is_same, is_scaled }
+
+// Turns a minute. Clockwise is positive.
+pub type Speed = Fraction
+
+// The axle that the motor turns.
+pub const driver = 0
+
+pub table Coupling | sign: Int {
+  mesh             | -1
+  open_belt        | 1
+  crossed_belt     | -1
+}
+
+// Joins a wheel on the axle `from` to one on the axle `to`. A size is a tooth count or a diameter.
+pub data Link { coupling: Coupling, from: Size, to: Size, from_size: Positive, to_size: Positive }
+
+pub fn Link.reversed(self) -> Link {
+  Link { coupling: @coupling, from: @to, to: @from, from_size: @to_size, to_size: @from_size }
+}
+
+// The speed of `to` when `from` turns at `speed`.
+pub fn Link.carry(self, speed: Speed) -> Speed {
+  claim rims_agree(self, speed, result)
+
+  speed.scaled(@coupling.sign * @from_size, @to_size)
+}
+
+// The two rims move equally fast, and only an open belt keeps the direction.
+pub spec fn rims_agree(link: Link, from: Speed, to: Speed) -> Bool {
+  from_rim = from.top * link.from_size * to.bottom
+  to_rim = to.top * link.to_size * from.bottom
+  if link.coupling is :open_belt { to_rim == from_rim } else { to_rim == -from_rim }
+}
+
+pub data Train { axle_count: Size, rpm: Int, links: List<Link> }
+  where axle_count > 0
+    and rpm != 0
+    and links.all(link => link.from < axle_count and link.to < axle_count)
+
+pub fn Train.motor_speed(self) -> Speed { Fraction.whole(@rpm) }
+
+// Whether the axles can turn at these speeds, with the motor running and nothing slipping.
+pub spec fn can_turn(train: Train, speeds: [Speed]) -> Bool {
+  speeds.size == train.axle_count
+    and speeds[driver].top == train.rpm * speeds[driver].bottom
+    and every link in train.links { rims_agree(link, speeds[link.from], speeds[link.to]) }
+}
+
+// If the train turns at all, the axle has this speed.
+pub spec fn is_forced(train: Train, axle: Int, speed: Speed) -> Bool {
+  every speeds: List<Speed> {
+    if can_turn(train, speeds) and 0 <= axle < speeds.size { is_same(speeds[axle], speed) }
+  }
+}
+
+// One way from the motor to an axle, and the speed that it gives that axle.
+pub data Route { links: List<Link>, speed: Speed }
+
+// Nothing connects this axle to the motor.
+pub data Undriven { axle: Size }
+
+// Finds a route to each axle. The routes form a tree, so two that part never meet again.
+pub fn Train.routes(self) -> List<Route> {
+  claim if succeeds {
+    result.size == @axle_count
+      and every axle, route in result { is_forced(self, axle, route.speed) }
+      and result[driver].speed == @motor_speed()
+  }
+
+  var found = List<Route?>.filled(@axle_count, none)
+  found[driver] = Route { links: [], speed: @motor_speed() }
+  for _ in 1..@axle_count {
+    invariant are_forced(self, found)
+
+    for link in @links {
+      invariant are_forced(self, found)
+
+      @extend(edit found, link)
+      @extend(edit found, link.reversed())
+    }
+  }
+
+  var routes = List<Route>()
+  for axle, route in found {
+    invariant routes.size == axle and every at in 0..axle { found[at] == routes[at] }
+
+    routes.push(route else fail Undriven { axle })
+  }
+
+  routes
+}
+
+spec fn are_forced(train: Train, found: [Route?]) -> Bool {
+  found.size == train.axle_count
+    and found[driver]?.speed == train.motor_speed()
+    and every axle, entry in found {
+      if entry is some(route) { is_forced(train, axle, route.speed) }
+    }
+}
+
+pub fn Train.has_link(self, link: Link) -> Bool { @links.has(link) or @links.has(link.reversed()) }
+
+// Follows the link if it leads from an axle that has a route to one that has none.
+fn Train.extend(self, edit found: [Route?], link: Link) {
+  proved require @has_link(link) and are_forced(self, found)
+  claim are_forced(self, found)
+
+  if found[link.to] is none and found[link.from] is some(route) {
+    speed = link.carry(route.speed)
+    proof link_forces(self, link, route.speed, speed)
+    found[link.to] = Route { links: route.links + [link], speed }
+  }
+}
+
+proof fn link_forces(train: Train, link: Link, from: Speed, to: Speed) {
+  require train.has_link(link), is_forced(train, link.from, from), rims_agree(link, from, to)
+  claim is_forced(train, link.to, to)
+
+  prove every speeds: List<Speed> {
+    if can_turn(train, speeds) { is_same(speeds[link.to], to) }
+  } by {
+    carried_alike(link, speeds[link.from], speeds[link.to], from, to)
+  }
+}
+
+proof fn carried_alike(link: Link, from: Speed, to: Speed, other_from: Speed, other_to: Speed) {
+  require rims_agree(link, from, to), rims_agree(link, other_from, other_to)
+  require is_same(from, other_from)
+  claim is_same(to, other_to)
+
+  // Put all three equations over one denominator, and then cancel it.
+  ratio = link.coupling.sign * link.from_size
+  multiply_both_sides(
+    to.top * link.to_size * from.bottom,
+    from.top * ratio * to.bottom,
+    other_from.bottom * other_to.bottom,
+  )
+  multiply_both_sides(
+    other_to.top * link.to_size * other_from.bottom,
+    other_from.top * ratio * other_to.bottom,
+    from.bottom * to.bottom,
+  )
+  multiply_both_sides(
+    from.top * other_from.bottom,
+    other_from.top * from.bottom,
+    ratio * to.bottom * other_to.bottom,
+  )
+  cancel(
+    to.top * other_to.bottom,
+    other_to.top * to.bottom,
+    link.to_size * from.bottom * other_from.bottom,
+  )
+}
+
+proof fn cancel(a: Int, b: Int, factor: Int) {
+  require factor > 0, a * factor == b * factor
+  claim a == b
+}
