@@ -1,0 +1,81 @@
+// Decides whether a train turns, and finds the loop to blame if it doesn't.
+import ./fraction { is_same }
+import ./train {
+  Link, Route, Speed, Train, can_turn, driver, link_forces, rims_agree, same_speed_agrees,
+  two_demands_jam,
+}
+
+pub type Verdict = turns(List<Route>) | jammed(Jam)
+
+// `lead_in` brings a motion to one axle, and `round` comes back to that axle with another.
+pub data Jam { lead_in: List<Link>, round: List<Link> }
+
+pub fn judge(train: Train) -> Verdict {
+  // The speeds suit every mesh and belt, and no other speeds do.
+  claim if succeeds and result is :turns(routes) {
+    can_turn(train, routes.map(route => route.speed))
+  }
+
+  claim if succeeds and result is :turns(routes) {
+    every speeds: List<Speed> {
+      if can_turn(train, speeds) {
+        every axle, route in routes { is_same(speeds[axle], route.speed) }
+      }
+    }
+  }
+
+  // A machine that could turn is never called jammed.
+  claim if succeeds and result is :jammed(_) {
+    every speeds: List<Speed> { not can_turn(train, speeds) }
+  }
+
+  claim if succeeds and result is :jammed(jam) { jam.is_contradiction(train) }
+
+  routes = train.routes()
+  for at, link in train.links {
+    invariant every done in train.links[..at] {
+      rims_agree(done, routes[done.from].speed, routes[done.to].speed)
+    }
+
+    demanded = link.carry(routes[link.from].speed)
+    if not demanded.equals(routes[link.to].speed) {
+      proof link_forces(train, link, routes[link.from].speed, demanded)
+      proof two_demands_jam(train, link.to, demanded, routes[link.to].speed)
+      jam = close_loop(routes[link.from].links, link, routes[link.to].links)
+      if not jam.is_contradiction(train) { panic("two routes that disagree make a loop that does") }
+      return :jammed(jam)
+    }
+
+    proof same_speed_agrees(link, routes[link.from].speed, demanded, routes[link.to].speed)
+  }
+
+  :turns(routes)
+}
+
+// Goes out along one route from where the two part, across the bridge, and back along the other.
+fn close_loop(out: [Link], bridge: Link, back: [Link]) -> Jam {
+  var common = 0
+  while common < min(out.size, back.size) and out[common] == back[common] { common += 1 }
+
+  homeward = back[common..].reversed().map(link => link.reversed())
+  Jam { lead_in: out[..common], round: out[common..] + [bridge] + homeward }
+}
+
+// Whether this is a loop of the train's own links that demands two motions of one axle.
+pub fn Jam.is_contradiction(self, train: Train) -> Bool {
+  (axle, speed) = walk(train, @lead_in) else return false
+  (axle_again, speed_again) = walk(train, @lead_in + @round) else return false
+  axle == axle_again and not speed.equals(speed_again)
+}
+
+// Follows links from the motor to an axle and its speed. Returns none if they don't join up.
+fn walk(train: Train, links: [Link]) -> (Int, Speed)? {
+  var axle = driver, speed = train.motor_speed()
+  for link in links {
+    if link.from != axle or not train.has_link(link) { return none }
+    axle = link.to
+    speed = link.carry(speed)
+  }
+
+  (axle, speed)
+}
