@@ -1,0 +1,122 @@
+// A machine's parts and where they are. Meshes aren't stored: they follow from the positions, so
+// that the picture and the answer can't disagree about them.
+import ./train { Link, Train }
+
+// Lengths are whole tenths of a pixel, and y grows downward.
+pub const pixel = 10
+pub data Point { x: Int, y: Int }
+
+// How far a tooth stands out from its gear's pitch circle.
+pub const tooth_height = 6 * pixel
+
+// Parts that are closer than this could be taken to touch.
+pub const visible_gap = 14 * pixel
+
+// A gear's tooth count, or a pulley's diameter in centimetres. Both are drawn to scale.
+pub type WheelSize = Int where 10 <= it <= 40
+
+// The radius of a pulley, or of a gear's pitch circle.
+pub fn radius(size: WheelSize) -> Int { size * 3 * pixel }
+
+pub type Kind = gear | pulley
+
+// An axle has one main wheel, and may have a smaller pulley fixed in front of it.
+pub data Axle { center: Point, kind: Kind, size: WheelSize, front_pulley: WheelSize? = none }
+
+pub fn Axle.outer_radius(self) -> Int {
+  radius(@size) + if @kind is :gear { tooth_height } else { 0 }
+}
+
+pub fn distance_squared(a: Point, b: Point) -> Int {
+  (a.x - b.x) * (a.x - b.x) + (a.y - b.y) * (a.y - b.y)
+}
+
+// Whether these are two gears that appear to touch.
+pub fn gears_touch(a: Axle, b: Axle) -> Bool {
+  reach = a.outer_radius() + b.outer_radius() + visible_gap
+  a.kind is :gear and b.kind is :gear and distance_squared(a.center, b.center) < reach * reach
+}
+
+// The pulley that one end of a belt runs on.
+pub data Seat { axle: Size, is_front: Bool }
+pub data Belt { from: Seat, to: Seat, is_crossed: Bool }
+
+// The motor turns the first axle at `rpm`, which is positive for clockwise.
+pub data Machine { rpm: Int, axles: List<Axle>, belts: List<Belt> = [] }
+
+pub fn Machine.pulley_size(self, seat: Seat) -> WheelSize {
+  axle = @axles[seat.axle]
+  size = if seat.is_front {
+    axle.front_pulley
+  } else if axle.kind is :pulley {
+    axle.size
+  } else {
+    none
+  }
+
+  size else panic("a belt runs on a pulley")
+}
+
+pub fn Machine.meshes(self) -> List<Link> {
+  // Gears that appear to touch are meshed, by their tooth counts, and no others are.
+  claim every to in 0..@axles.size { has_meshes(@axles, result, to, to) }
+  claim every link in result { is_seen_mesh(@axles, link) }
+
+  var links = List<Link>()
+  for to in 0..@axles.size {
+    invariant every done in 0..to { has_meshes(@axles, links, done, done) }
+
+    for from in 0..to {
+      invariant every done in 0..to { has_meshes(@axles, links, done, done) }
+      invariant has_meshes(@axles, links, to, from)
+
+      if gears_touch(@axles[from], @axles[to]) { links.push(mesh(@axles, from, to)) }
+    }
+  }
+
+  links
+}
+
+fn mesh(axles: [Axle], from: Size, to: Size) -> Link {
+  Link { coupling: :mesh, from, to, from_size: axles[from].size, to_size: axles[to].size }
+}
+
+// The tips of the two gears' teeth come within 14 pixels of each other.
+spec fn appear_to_touch(a: Axle, b: Axle) -> Bool {
+  across = a.center.x - b.center.x
+  down = a.center.y - b.center.y
+  reach = (3 * a.size + 6 + 14 + 6 + 3 * b.size) * pixel
+  a.kind is :gear and b.kind is :gear and across * across + down * down < reach * reach
+}
+
+// Whether `links` meshes the gear `to` with each of the first `count` gears that it touches.
+spec fn has_meshes(axles: [Axle], links: [Link], to: Size, count: Size) -> Bool {
+  require count <= to < axles.size
+
+  every from in 0..count {
+    if appear_to_touch(axles[from], axles[to]) { links.has(mesh(axles, from, to)) }
+  }
+}
+
+spec fn is_seen_mesh(axles: [Axle], link: Link) -> Bool {
+  link.from < link.to < axles.size
+    and appear_to_touch(axles[link.from], axles[link.to])
+    and link.coupling is :mesh
+    and link.from_size == axles[link.from].size
+    and link.to_size == axles[link.to].size
+}
+
+pub fn Machine.belt_link(self, belt: Belt) -> Link {
+  Link {
+    coupling: if belt.is_crossed { :crossed_belt } else { :open_belt },
+    from: belt.from.axle,
+    to: belt.to.axle,
+    from_size: @pulley_size(belt.from),
+    to_size: @pulley_size(belt.to),
+  }
+}
+
+pub fn Machine.train(self) -> Train {
+  links = @meshes() + @belts.map(belt => @belt_link(belt))
+  Train { axle_count: @axles.size, rpm: @rpm, links }
+}
