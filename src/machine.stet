@@ -37,12 +37,34 @@ pub fn gears_touch(a: Axle, b: Axle) -> Bool {
   a.kind is :gear and b.kind is :gear and distance_squared(a.center, b.center) < reach * reach
 }
 
-// The pulley that one end of a belt runs on.
+// The place of one wheel: an axle's main wheel, or the pulley in front of it.
 pub data Seat { axle: Size, is_front: Bool }
 pub data Belt { from: Seat, to: Seat, is_crossed: Bool }
 
-// The motor turns the first axle at `rpm`, which is positive for clockwise.
-pub data Machine { rpm: Int, axles: List<Axle>, belts: List<Belt> = [] }
+// The side of its drum that the bucket's rope hangs from, and which way along x that is.
+pub table Side | x: Int {
+  left         | -1
+  right        | 1
+}
+
+pub data Machine {
+  rpm: Int,  // The motor turns the first axle at this speed. Clockwise is positive.
+  axles: List<Axle>,
+  belts: List<Belt> = [],
+  rope: Side? = none,  // It hangs from a drum on the last axle, once the machine is finished.
+}
+
+pub fn Machine.last_axle(self) -> Size { @axles.size - 1 }
+
+pub fn Machine.seats(self) -> List<Seat> {
+  var seats = List<Seat>()
+  for at, axle in @axles {
+    seats.push(Seat { axle: at, is_front: false })
+    if axle.front_pulley is not none { seats.push(Seat { axle: at, is_front: true }) }
+  }
+
+  seats
+}
 
 pub fn Machine.pulley_size(self, seat: Seat) -> WheelSize {
   axle = @axles[seat.axle]

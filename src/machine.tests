@@ -1,6 +1,4 @@
-fn gear(x: Int, y: Int, size: WheelSize) -> Axle {
-  Axle { center: Point { x: x * pixel, y: y * pixel }, kind: :gear, size }
-}
+import ./samples { gear, pulley }
 
 test "gears are meshed until there's a clear gap between their teeth" {
   // Each has a pitch radius of 60 pixels, and teeth that reach 66.
@@ -10,8 +8,7 @@ test "gears are meshed until there's a clear gap between their teeth" {
 }
 
 test "a pulley meshes with nothing" {
-  pulley = Axle { ..gear(120, 0, 20), kind: :pulley }
-  expect Machine { rpm: 60, axles: [gear(0, 0, 20), pulley] }.meshes().is_empty()
+  expect Machine { rpm: 60, axles: [gear(0, 0, 20), pulley(120, 0, 20)] }.meshes().is_empty()
 }
 
 test "a belt takes its ratio from the pulley on a shared axle, and not from the gear" {
