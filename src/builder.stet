@@ -39,8 +39,8 @@ pub fn build(edit rng: Rng, plan: Plan) -> Machine {
 
 fn extend(edit rng: Rng, draft: Machine, stage: Stage, finest: Int) -> Machine? {
   for _ in 0..tries_per_stage {
-    next = stage.propose(edit rng, draft)
-    is_as_planned = loop_count(next) == loop_count(draft)
+    next = stage.propose(edit rng, draft) else continue
+    is_as_planned = loop_count(next) == loop_count(draft) + if stage.is_loop() { 1 } else { 0 }
     if is_as_planned
         and flaws.find(next) is none
         and fits_sheet(next)

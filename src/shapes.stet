@@ -75,3 +75,13 @@ pub fn tangents(a: Capsule, b: Capsule, is_crossed: Bool, width: F64) -> List<Ca
     }
   })
 }
+
+// Where the rims of two discs cross, on the left of someone who walks from `a` to `b`.
+pub fn crossing(a: Capsule, b: Capsule) -> Vec? {
+  apart = (b.from - a.from).length()
+  if not (a.radius - b.radius).abs() < apart < a.radius + b.radius { return none }
+  cosine = (a.radius * a.radius + apart * apart - b.radius * b.radius) / (2 * a.radius * apart)
+
+  // Where the discs barely meet, rounding can take the cosine just past 1.
+  a.from + polar(a.radius, bearing(a.from, b.from) - cosine.clamp(-1, 1).acos())
+}

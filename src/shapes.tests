@@ -16,3 +16,10 @@ test "a belt's runs graze both pulleys, and meet only if it's crossed" {
 }
 
 expect bounds([disc(vec(0, 0), 5), pill(vec(20, 10), 40, 4)]).extent() == vec(45, 17)
+
+test "two rims cross only if the discs partly overlap" {
+  here = disc(vec(0, 0), 5)
+  expect crossing(here, disc(vec(8, 0), 5)) is some(place) and (place - vec(4, -3)).length() < 0.001
+  expect crossing(here, disc(vec(11, 0), 5)) is none
+  expect crossing(here, here) is none
+}

@@ -3,7 +3,7 @@
 import random { Rng }
 import ./layout { center, pixels }
 import ./machine { Axle, Belt, Kind, Machine, Point, Seat, WheelSize, pixel, radius }
-import ./shapes { Vec, polar }
+import ./shapes { Capsule, Vec, disc, polar }
 
 // These share small factors, which keeps the ratios within reach of mental arithmetic.
 const gear_sizes: List<WheelSize> = [12, 15, 16, 18, 20, 24, 25, 30, 32, 36, 40]
@@ -15,6 +15,16 @@ pub type Stage =
   | mesh
   | fork        // one gear that leads nowhere, and one that goes on
   | belt(Kind)  // to a new pulley, or to a pulley on a new gear
+  | ring(gears: RingSize)
+  | shortcut(Detour, Fault?)  // a belt that joins the two ends of a detour
+
+pub type RingSize = Int where 3 <= it <= 6
+pub type Detour = two_meshes | three_meshes | mesh_belt_mesh
+
+// How a shortcut disagrees with its detour.
+pub type Fault = direction | speed
+
+pub fn Stage.is_loop(self) -> Bool { self is :ring(_) | :shortcut(_, _) }
 
 fn pick<T: Copy>(edit rng: Rng, choices: [T]) -> T { choices[rng.below(choices.size)] }
 fn float_between(edit rng: Rng, low: F64, high: F64) -> F64 { low + (high - low) * rng.float() }
@@ -36,7 +46,8 @@ pub fn motor(edit rng: Rng, first: Stage) -> Machine {
   Machine { rpm: pick(edit rng, motor_speeds) * pick(edit rng, [1, -1]), axles: [axle] }
 }
 
-pub fn Stage.propose(self, edit rng: Rng, take machine: Machine) -> Machine {
+// Returns none if the sizes that it picked can't close a loop.
+pub fn Stage.propose(self, edit rng: Rng, take machine: Machine) -> Machine? {
   // Mostly to the right, so that a machine reads like a sentence.
   heading = float_between(edit rng, -1.7, 1.7)
   match self {
@@ -47,6 +58,12 @@ pub fn Stage.propose(self, edit rng: Rng, take machine: Machine) -> Machine {
       add_gear(edit rng, edit machine, from, heading)
     }
     :belt(kind) => add_belt(edit rng, edit machine, kind, heading)
+    :ring(gears) => return with_ring(edit rng, machine, gears, heading)
+    :shortcut(detour, fault) => {
+      from = machine.last_axle()
+      add_detour(edit rng, edit machine, detour, heading)
+      return with_shortcut(edit rng, machine, from, fault)
+    }
   }
 
   machine
@@ -77,4 +94,85 @@ fn add_belt(edit rng: Rng, edit machine: Machine, kind: Kind, heading: F64) {
   place = center(machine.axles[last]) + polar(distance, heading)
   machine.axles.push(Axle { center: nearest_point(place), kind, size, front_pulley })
   machine.belts.push(Belt { from, to, is_crossed: rng.chance(0.5) })
+}
+
+// Two arms of gears spread from the last one, and a final gear meshes with the end of each.
+fn with_ring(edit rng: Rng, take machine: Machine, gears: RingSize, heading: F64) -> Machine? {
+  from = machine.last_axle()
+  left_count = (gears - pick(edit rng, [1, 2])) / 2
+  left = add_arm(edit rng, edit machine, from, left_count, heading, -1)
+  right = add_arm(edit rng, edit machine, from, gears - 2 - left_count, heading, 1)
+
+  size = pick_size(edit rng, :gear)
+  place = try shapes.crossing(orbit(left, size), orbit(right, size))
+  machine.axles.push(Axle { center: nearest_point(place), kind: :gear, size })
+  machine
+}
+
+// Returns the gear at the arm's end.
+fn add_arm(
+  edit rng: Rng,
+  edit machine: Machine,
+  from: Size,
+  gears: Int,
+  heading: F64,
+  side: F64,
+) -> Axle {
+  var end = from, spread = float_between(edit rng, 0.5, 1.3)
+  for _ in 0..gears {
+    add_gear(edit rng, edit machine, end, heading + side * spread)
+    end = machine.last_axle()
+    spread -= float_between(edit rng, 0.6, 1.4)
+  }
+
+  machine.axles[end]
+}
+
+// The circle of places where a gear of this size would mesh with `gear`.
+fn orbit(gear: Axle, size: WheelSize) -> Capsule {
+  disc(center(gear), pixels(radius(gear.size) + radius(size)))
+}
+
+// A detour arches to one side, to leave room for its shortcut.
+fn add_detour(edit rng: Rng, edit machine: Machine, detour: Detour, heading: F64) {
+  arch = float_between(edit rng, 0.6, 1.5) * pick(edit rng, [1.0, -1.0])
+  add_gear(edit rng, edit machine, machine.last_axle(), heading + arch)
+  match detour {
+    :two_meshes => {}
+    :three_meshes => add_gear(edit rng, edit machine, machine.last_axle(), heading)
+    :mesh_belt_mesh => add_belt(edit rng, edit machine, :gear, heading)
+  }
+
+  add_gear(edit rng, edit machine, machine.last_axle(), heading - arch)
+}
+
+// Every shortcut starts as one that agrees with its detour, so that only the fault tells a jammed
+// loop from a sound one.
+fn with_shortcut(edit rng: Rng, take machine: Machine, from: Size, fault: Fault?) -> Machine? {
+  to = machine.last_axle()
+  routes = machine.train().routes() catch _ { panic("a detour is connected") }
+  from_speed = routes[from].speed
+  to_speed = routes[to].speed
+
+  from_size = pick(edit rng, front_sizes)
+  var to_size = try front_sizes.first_where(size => {
+    from_speed.abs().scaled(from_size, size).equals(to_speed.abs())
+  })
+
+  var is_crossed = from_speed.top.sign() != to_speed.top.sign()
+  match fault {
+    some(:direction) => is_crossed = not is_crossed
+    some(:speed) => to_size = pick(edit rng, front_sizes.filter(size => size != to_size))
+    none => {}
+  }
+
+  machine.axles[from].front_pulley = from_size
+  machine.axles[to].front_pulley = to_size
+  machine.belts.push(Belt {
+    from: Seat { axle: from, is_front: true },
+    to: Seat { axle: to, is_front: true },
+    is_crossed,
+  })
+
+  machine
 }
