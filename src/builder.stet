@@ -10,24 +10,26 @@ import ./train { Speed }
 pub const max_width = 1400.0
 pub const max_height = 800.0
 
+const width_per_stage = 130.0
 const tries_per_stage = 400
+const max_steps = 80
 
 // `finest` is the largest denominator that any axle's speed may have.
 pub data Plan { stages: List<Stage>, finest: Int, rope: Side }
 
-// This searches until it succeeds, so each of the plan's stages has to suit the one before it.
-pub fn build(edit rng: Rng, plan: Plan) -> Machine {
-  claim flaws.find(result) is none and result.rope == plan.rope
+// Returns none if it gives up, as it may on a plan that hardly fits the sheet.
+pub fn build(edit rng: Rng, plan: Plan) -> Machine? {
+  claim if result is some(machine) { flaws.find(machine) is none and machine.rope == plan.rope }
 
   // drafts[n] has the first n stages.
   var drafts = List<Machine>()
-  loop {
+  for _ in 0..max_steps {
     if drafts.is_empty() { drafts.push(stages.motor(edit rng, plan.stages[0])) }
     done = drafts.size - 1
     if done == plan.stages.size {
       finished = Machine { ..drafts[done], rope: plan.rope }
-      if flaws.find(finished) is none and fits_sheet(finished) { return finished }
-    } else if extend(edit rng, drafts[done], plan.stages[done], plan.finest) is some(next) {
+      if flaws.find(finished) is none and fits(finished, max_width) { return finished }
+    } else if extend(edit rng, drafts[done], plan, done) is some(next) {
       drafts.push(next)
       continue
     }
@@ -35,18 +37,23 @@ pub fn build(edit rng: Rng, plan: Plan) -> Machine {
     // Any earlier stage may be what's in the way, but most often it's the last.
     drafts.truncate(if rng.chance(0.75) { done } else { rng.below(drafts.size) })
   }
+
+  none
 }
 
-fn extend(edit rng: Rng, draft: Machine, stage: Stage, finest: Int) -> Machine? {
+fn extend(edit rng: Rng, draft: Machine, plan: Plan, done: Size) -> Machine? {
+  stage = plan.stages[done]
+  loops = plan.stages[..done + 1].count(planned => planned.is_loop())
+  later = plan.stages[done + 1..]
+  must_end_wide = later.is_empty() or later[0].adds_belt()
+
+  // An early stage mustn't take the width that the later ones need.
+  width = max_width - width_per_stage * F64(later.size)
   for _ in 0..tries_per_stage {
     next = stage.propose(edit rng, draft) else continue
-    is_as_planned = loop_count(next) == loop_count(draft) + if stage.is_loop() { 1 } else { 0 }
-    if is_as_planned
-        and flaws.find(next) is none
-        and fits_sheet(next)
-        and has_good_numbers(next, finest) {
-      return next
-    }
+    if must_end_wide and not stages.is_wide(next.axles[next.last_axle()].size) { continue }
+    if loop_count(next) != loops or not has_good_numbers(next, plan.finest) { continue }
+    if flaws.find(next) is none and fits(next, width) { return next }
   }
 
   none
@@ -55,9 +62,9 @@ fn extend(edit rng: Rng, draft: Machine, stage: Stage, finest: Int) -> Machine? 
 // A tree has one link fewer than it has axles, and each further link closes a loop.
 fn loop_count(machine: Machine) -> Int { machine.train().links.size - machine.last_axle() }
 
-fn fits_sheet(machine: Machine) -> Bool {
+fn fits(machine: Machine, width: F64) -> Bool {
   extent = layout.bounds(machine).extent()
-  extent.x <= max_width and extent.y <= max_height
+  extent.x <= width and extent.y <= max_height
 }
 
 // Every link changes the speed, and every speed is one that can be worked out by hand.

@@ -2,18 +2,24 @@ import random
 import ./stages { Detour, Fault }
 import ./verdict { Verdict, judge }
 
+fn built(seed: Int, planned: [Stage], rope: Side) -> Machine {
+  var rng = random.new(seed)
+  plan = Plan { stages: planned, finest: 1, rope }
+
+  // The builder gives up on a few searches in a hundred, and its caller then tries again.
+  if build(edit rng, plan) is some(machine) { return machine }
+  build(edit rng, plan) else panic("the builder gave up twice")
+}
+
 test "builds the planned stages, with whole speeds" {
-  var rng = random.new(each(0..20))
-  planned: List<Stage> = [:belt(:gear), :fork, :mesh, :belt(:pulley)]
-  machine = build(edit rng, Plan { stages: planned, finest: 1, rope: :left })
+  machine = built(each(0..20), [:belt(:gear), :fork, :mesh, :belt(:pulley)], :left)
   expect machine.axles.map(axle => axle.kind.name).join(" ") == "pulley gear gear gear gear pulley"
   expect machine.meshes().map(mesh => "{mesh.from}-{mesh.to}").join(" ") == "1-2 1-3 3-4"
   expect judge(machine.train()) is :turns(routes) and routes.all(route => route.speed.bottom == 1)
 }
 
 fn verdict_with(stage: Stage, seed: Int) -> Verdict {
-  var rng = random.new(seed)
-  judge(build(edit rng, Plan { stages: [:mesh, stage, :mesh], finest: 1, rope: :right }).train())
+  judge(built(seed, [:mesh, stage, :mesh], :right).train())
 }
 
 test "a ring jams if it has an odd number of gears" {

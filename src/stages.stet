@@ -6,10 +6,20 @@ import ./machine { Axle, Belt, Kind, Machine, Point, Seat, WheelSize, pixel, rad
 import ./shapes { Capsule, Vec, disc, polar }
 
 // These share small factors, which keeps the ratios within reach of mental arithmetic.
-const gear_sizes: List<WheelSize> = [12, 15, 16, 18, 20, 24, 25, 30, 32, 36, 40]
-const pulley_sizes: List<WheelSize> = [12, 15, 16, 18, 20, 24, 25, 30, 32, 36]
+const wheel_sizes: List<WheelSize> = [12, 15, 16, 18, 20, 24, 25, 30, 32, 36, 40]
 const front_sizes: List<WheelSize> = [12, 15, 16, 18, 20, 24]
 const motor_speeds: List<Int> = [20, 24, 30, 36, 40, 48, 50, 60, 72, 80, 90, 100, 120, 150, 180]
+
+// A wheel has to be this much larger than a pulley in front of it, to show its own size.
+const front_margin = 12
+const wide_sizes: List<WheelSize> = wheel_sizes.filter(is_wide)
+
+// Whether a wheel has room for a pulley or the drum in front of it.
+pub fn is_wide(size: WheelSize) -> Bool { not front_choices(size).is_empty() }
+
+fn front_choices(behind: WheelSize) -> List<WheelSize> {
+  front_sizes.filter(size => size + front_margin <= behind)
+}
 
 pub type Stage =
   | mesh
@@ -19,19 +29,18 @@ pub type Stage =
   | shortcut(Detour, Fault?)  // a belt that joins the two ends of a detour
 
 pub type RingSize = Int where 3 <= it <= 6
-pub type Detour = two_meshes | three_meshes | mesh_belt_mesh
+
+// Two meshes would be too few, since an open belt could hardly ever clear the gear between them.
+pub type Detour = three_meshes | four_meshes | mesh_belt_mesh
 
 // How a shortcut disagrees with its detour.
 pub type Fault = direction | speed
 
 pub fn Stage.is_loop(self) -> Bool { self is :ring(_) | :shortcut(_, _) }
+pub fn Stage.adds_belt(self) -> Bool { self is :belt(_) | :shortcut(_, _) }
 
-fn pick<T: Copy>(edit rng: Rng, choices: [T]) -> T { choices[rng.below(choices.size)] }
+pub fn pick<T: Copy>(edit rng: Rng, choices: [T]) -> T { choices[rng.below(choices.size)] }
 fn float_between(edit rng: Rng, low: F64, high: F64) -> F64 { low + (high - low) * rng.float() }
-
-fn pick_size(edit rng: Rng, kind: Kind) -> WheelSize {
-  if kind is :gear { pick(edit rng, gear_sizes) } else { pick(edit rng, pulley_sizes) }
-}
 
 fn nearest_point(place: Vec) -> Point {
   rounded = (place * F64(pixel)).map(length => length.round())
@@ -42,11 +51,18 @@ fn nearest_point(place: Vec) -> Point {
 // The motor, with the kind of wheel that the first stage needs.
 pub fn motor(edit rng: Rng, first: Stage) -> Machine {
   kind: Kind = if first is :belt(_) { :pulley } else { :gear }
-  axle = Axle { center: Point { x: 0, y: 0 }, kind, size: pick_size(edit rng, kind) }
+  size = if first is :shortcut(_, _) {
+    pick(edit rng, wide_sizes)
+  } else {
+    pick(edit rng, wheel_sizes)
+  }
+
+  axle = Axle { center: Point { x: 0, y: 0 }, kind, size }
   Machine { rpm: pick(edit rng, motor_speeds) * pick(edit rng, [1, -1]), axles: [axle] }
 }
 
-// Returns none if the sizes that it picked can't close a loop.
+// Returns none if the sizes that it picked can't close a loop. A stage that adds a belt needs a
+// wide wheel to start from, unless that's the motor's pulley.
 pub fn Stage.propose(self, edit rng: Rng, take machine: Machine) -> Machine? {
   // Mostly to the right, so that a machine reads like a sentence.
   heading = float_between(edit rng, -1.7, 1.7)
@@ -69,8 +85,14 @@ pub fn Stage.propose(self, edit rng: Rng, take machine: Machine) -> Machine? {
   machine
 }
 
-fn add_gear(edit rng: Rng, edit machine: Machine, from: Size, heading: F64) {
-  size = pick_size(edit rng, :gear)
+fn add_gear(
+  edit rng: Rng,
+  edit machine: Machine,
+  from: Size,
+  heading: F64,
+  sizes: [WheelSize] = wheel_sizes,
+) {
+  size = pick(edit rng, sizes)
   distance = pixels(radius(machine.axles[from].size) + radius(size))
   place = center(machine.axles[from]) + polar(distance, heading)
   machine.axles.push(Axle { center: nearest_point(place), kind: :gear, size })
@@ -83,12 +105,11 @@ fn add_belt(edit rng: Rng, edit machine: Machine, kind: Kind, heading: F64) {
   from = Seat { axle: last, is_front: last > 0 or machine.axles[last].kind is :gear }
   to = Seat { axle: last + 1, is_front: kind is :gear }
   if from.is_front {
-    machine.axles[last].front_pulley = pick(edit rng, front_sizes)
+    machine.axles[last].front_pulley = pick(edit rng, front_choices(machine.axles[last].size))
   }
 
-  front_pulley: WheelSize? = if to.is_front { pick(edit rng, front_sizes) } else { none }
-
-  size = pick_size(edit rng, kind)
+  size = pick(edit rng, wide_sizes)
+  front_pulley: WheelSize? = if to.is_front { pick(edit rng, front_choices(size)) } else { none }
   distance =
     pixels(radius(machine.axles[last].size) + radius(size)) + float_between(edit rng, 70, 130)
   place = center(machine.axles[last]) + polar(distance, heading)
@@ -103,7 +124,7 @@ fn with_ring(edit rng: Rng, take machine: Machine, gears: RingSize, heading: F64
   left = add_arm(edit rng, edit machine, from, left_count, heading, -1)
   right = add_arm(edit rng, edit machine, from, gears - 2 - left_count, heading, 1)
 
-  size = pick_size(edit rng, :gear)
+  size = pick(edit rng, wheel_sizes)
   place = try shapes.crossing(orbit(left, size), orbit(right, size))
   machine.axles.push(Axle { center: nearest_point(place), kind: :gear, size })
   machine
@@ -135,15 +156,18 @@ fn orbit(gear: Axle, size: WheelSize) -> Capsule {
 
 // A detour arches to one side, to leave room for its shortcut.
 fn add_detour(edit rng: Rng, edit machine: Machine, detour: Detour, heading: F64) {
-  arch = float_between(edit rng, 0.6, 1.5) * pick(edit rng, [1.0, -1.0])
-  add_gear(edit rng, edit machine, machine.last_axle(), heading + arch)
+  arch = float_between(edit rng, 0.7, 1.5) * pick(edit rng, [1.0, -1.0])
+  first_sizes = if detour is :mesh_belt_mesh { wide_sizes } else { wheel_sizes }
+  add_gear(edit rng, edit machine, machine.last_axle(), heading + arch, first_sizes)
   match detour {
-    :two_meshes => {}
     :three_meshes => add_gear(edit rng, edit machine, machine.last_axle(), heading)
+    :four_meshes => for bend in [arch / 3, -arch / 3] {
+      add_gear(edit rng, edit machine, machine.last_axle(), heading + bend)
+    }
     :mesh_belt_mesh => add_belt(edit rng, edit machine, :gear, heading)
   }
 
-  add_gear(edit rng, edit machine, machine.last_axle(), heading - arch)
+  add_gear(edit rng, edit machine, machine.last_axle(), heading - arch, wide_sizes)
 }
 
 // Every shortcut starts as one that agrees with its detour, so that only the fault tells a jammed
@@ -154,15 +178,19 @@ fn with_shortcut(edit rng: Rng, take machine: Machine, from: Size, fault: Fault?
   from_speed = routes[from].speed
   to_speed = routes[to].speed
 
-  from_size = pick(edit rng, front_sizes)
-  var to_size = try front_sizes.first_where(size => {
+  // It takes two choices to leave one that's wrong.
+  choices = front_choices(machine.axles[to].size)
+  if choices.size < 2 { return none }
+
+  from_size = pick(edit rng, front_choices(machine.axles[from].size))
+  var to_size = try choices.first_where(size => {
     from_speed.abs().scaled(from_size, size).equals(to_speed.abs())
   })
 
   var is_crossed = from_speed.top.sign() != to_speed.top.sign()
   match fault {
     some(:direction) => is_crossed = not is_crossed
-    some(:speed) => to_size = pick(edit rng, front_sizes.filter(size => size != to_size))
+    some(:speed) => to_size = pick(edit rng, choices.filter(size => size != to_size))
     none => {}
   }
 
