@@ -109,7 +109,7 @@ pub fn label_angle(machine: Machine, seat: Seat) -> F64? {
     label = pill(ring.at(angle), 28, 12)
     reach =
       max((label.from - ring.center).length(), (label.to - ring.center).length()) + label.radius
-    is_on_face = label.gap(disc(ring.center, ring.inner)) >= 2 and reach <= ring.outer - 2
+    is_on_face = label.gap(disc(ring.center, ring.inner)) >= 2 and reach <= ring.outer - 1.5
     if is_on_face and crossing.all(shape => shape.gap(label) >= 2) { return angle }
   }
 

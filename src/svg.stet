@@ -1,0 +1,66 @@
+// The few SVG elements that the sheets use. Their colors and fonts are in style.html, by class.
+import markup
+import ./shapes { Capsule, Vec, polar }
+
+fn short(length: F64) -> F64 { (length * 100).round() / 100 }
+
+fn points(corners: [Vec]) -> Text {
+  corners.map(corner => "{short(corner.x)},{short(corner.y)}").join(" ")
+}
+
+pub fn circle(class: Str, center: Vec, radius: F64) -> Html {
+  "<circle class='{class}' cx='{short(center.x)}' cy='{short(center.y)}' r='{short(radius)}'/>\n"
+}
+
+pub fn polygon(class: Str, corners: [Vec]) -> Html {
+  "<polygon class='{class}' points='{points(corners)}'/>\n"
+}
+
+pub fn line(class: Str, corners: [Vec]) -> Html {
+  "<polyline class='{class}' points='{points(corners)}'/>\n"
+}
+
+pub fn box(class: Str, corner: Vec, extent: Vec, rounding: F64) -> Html {
+  (x, y) = (short(corner.x), short(corner.y))
+  (width, height) = (short(extent.x), short(extent.y))
+  "<rect class='{class}' x='{x}' y='{y}' width='{width}' height='{height}' rx='{rounding}'/>\n"
+}
+
+// `at` is level with the middle of the letters.
+pub fn text(class: Str, at: Vec, words: Str) -> Html {
+  "<text class='{class}' x='{short(at.x)}' y='{short(at.y)}' dy='.35em'>{words}</text>\n"
+}
+
+// An arrow along the rim of a disc, from one angle to another, with a head that's `head` long.
+pub fn curved_arrow(class: Str, around: Capsule, from: F64, to: F64, head: F64) -> Html {
+  neck = to - (if to > from { head } else { -head }) / around.radius
+  shaft = List.filled_by(17, step => {
+    around.from + polar(around.radius, from + (neck - from) * F64(step) / 16)
+  })
+
+  barb = polar(head * 0.45, neck)
+  tip = around.from + polar(around.radius, to)
+  Html.join([
+    line("{class} shaft", shaft),
+    polygon("{class} head", [tip, shaft[16] + barb, shaft[16] - barb]),
+  ])
+}
+
+pub fn moved(content: Html, offset: Vec, scale: F64) -> Html {
+  transform = "translate({short(offset.x)} {short(offset.y)}) scale({scale.to_fixed(4)})"
+  "<g transform='{transform}'>\n{content}</g>\n"
+}
+
+const style: Html = embed "style.html"
+
+pub fn document(title: Str, extent: Vec, content: Html) -> Text {
+  (width, height) = (extent.x.ceil(), extent.y.ceil())
+  page: Html = """
+    <svg xmlns='http://www.w3.org/2000/svg' width='{width}' height='{height}' viewBox='0 0 {width} {height}'>
+    <title>{title}</title>
+    {style}<rect class='paper' width='100%' height='100%'/>
+    {content}</svg>
+
+    """
+  page.xml()
+}
