@@ -1,0 +1,77 @@
+// The key's words: its answer, and the steps that lead there.
+import ./drawing { letter }
+import ./question { Question }
+import ./train { Coupling, Link, Speed, driver }
+import ./verdict { Jam }
+
+pub data Row { axles: Text, connection: Text, sum: Text, motion: Text, is_clash: Bool = false }
+pub data Working { answer: Text, rows: List<Row>, conclusion: Text }
+
+pub fn direction(speed: Speed) -> Str {
+  if speed.top > 0 { "clockwise" } else { "anticlockwise" }
+}
+
+fn motion(speed: Speed) -> Text { "{speed.abs()} rpm {direction(speed)}" }
+
+table connection(coupling: Coupling) -> Str {
+  :mesh         => "meshed gears: direction reverses"
+  :open_belt    => "open belt: same direction"
+  :crossed_belt => "crossed belt: direction reverses"
+}
+
+pub fn explain(question: Question) -> Working {
+  motor = question.machine.train().motor_speed()
+  route = match question.verdict {
+    :turns(routes) => routes[question.machine.last_axle()]
+    :jammed(jam) => return explain_jam(motor, jam)
+  }
+
+  axle = letter(question.machine.last_axle())
+  outcome = question.outcome()
+  winding = if outcome is :rises { "winds it up" } else { "lets it out" }
+  Working {
+    answer: "The bucket {outcome.name}, and its axle, {axle}, turns at {route.speed.abs()} rpm.",
+    rows: rows(speeds_along(motor, route.links), route.links),
+    conclusion: "The rope hangs from the {question.rope().name} of the drum, so turning {direction(route.speed)} {winding}.",
+  }
+}
+
+fn explain_jam(motor: Speed, jam: Jam) -> Working {
+  links = jam.lead_in + jam.round
+  speeds = speeds_along(motor, links)
+  (first, second) = (jam.lead_in.size, links.size)
+  var steps = rows(speeds, links)
+  steps[first].is_clash = true
+  steps[second].is_clash = true
+
+  axle = letter(jam.round[0].from)
+  round = jam.round.map(link => letter(link.to)).join("–")
+  Working {
+    answer: "The machine is jammed by the loop {axle}–{round}. The bucket stays still: 0 rpm.",
+    rows: steps,
+    conclusion: "{axle} can’t turn at {motion(speeds[first])} and at {motion(speeds[second])}, so nothing moves.",
+  }
+}
+
+// The motor's speed, and then the speed after each link.
+fn speeds_along(motor: Speed, links: [Link]) -> List<Speed> {
+  var speeds: List<Speed> = [motor]
+  for at, link in links { speeds.push(link.carry(speeds[at])) }
+  speeds
+}
+
+fn rows(speeds: [Speed], links: [Link]) -> List<Row> {
+  var all: List<Row> = [
+    Row { axles: letter(driver), connection: "motor", sum: "", motion: motion(speeds[0]) },
+  ]
+  for at, link in links {
+    all.push(Row {
+      axles: "{letter(link.from)} → {letter(link.to)}",
+      connection: connection(link.coupling),
+      sum: "{speeds[at].abs()} × {link.from_size}/{link.to_size} =",
+      motion: motion(speeds[at + 1]),
+    })
+  }
+
+  all
+}
