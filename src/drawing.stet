@@ -130,7 +130,7 @@ fn size_label(machine: Machine, seat: Seat) -> Html {
 
 fn motor_sign(machine: Machine) -> Html {
   sign = layout.motor_sign(machine)
-  middle = sign.label.from.mix(sign.label.to, 0.5)
+  middle = sign.label.middle()
   sweep = layout.motor_sweep * F64(machine.rpm.sign())
   around = disc(center(machine.axles[driver]), sign.arrow_radius)
   Html.join([

@@ -72,8 +72,12 @@ pub fn fittings(machine: Machine) -> List<Fitting> {
   all
 }
 
+pub fn fitting_shapes(machine: Machine) -> List<Capsule> {
+  fittings(machine).flat_map(fitting => fitting.shapes)
+}
+
 pub fn all_shapes(machine: Machine) -> List<Capsule> {
-  machine.axles.map(outline) + fittings(machine).flat_map(fitting => fitting.shapes)
+  machine.axles.map(outline) + fitting_shapes(machine)
 }
 
 pub fn bounds(machine: Machine) -> Bounds { shapes.bounds(all_shapes(machine)) }
@@ -103,7 +107,7 @@ pub fn face(machine: Machine, seat: Seat) -> Face {
 // Where a wheel's size is printed: below or above the hub if it can, clear of belts and rope.
 pub fn label_angle(machine: Machine, seat: Seat) -> F64? {
   ring = face(machine, seat)
-  crossing = fittings(machine).flat_map(fitting => fitting.shapes)
+  crossing = fitting_shapes(machine)
   for step in [0, 12, 1, -1, 11, -11, 2, -2, 10, -10, 3, -3, 9, -9, 4, -4, 8, -8, 6, -6] {
     angle = pi / 2 + F64(step) * tau / 24
     label = pill(ring.at(angle), 28, 12)

@@ -1,5 +1,6 @@
 import cli
 import io
+import ./key { key_sheet }
 import ./levels { Level }
 import ./question { Question }
 import ./sheet { question_sheet }
@@ -9,23 +10,49 @@ data Options {
   level: Level = :medium,  // how large and tricky the machine is
   seed: u64?,              // the question's number, which is random if you leave it out
   out: cli.File?,          // save the question here, and don't print it
+  key: cli.File?,          // save the answer key here
 }
 
 Options is cli.Cli {
-  level as "-l --level", seed as "-s --seed N", out as "-o --out FILE"
+  level as "-l --level", seed as "-s --seed N", out as "-o --out FILE", key as "-k --key FILE"
 }
 
 // A random number has at most six digits, so that it's easy to copy from the sheet.
 const random_seeds = 1_000_000
 
+data SameFile {}
+
 fn run(options: Options) {
   question = Question(options.level, options.seed else u64(Random.below(random_seeds)))
-  io.save_or_print(options.out?.path(), add => add(question_sheet(question)))
+  out = options.out?.path()
+
+  // The key goes first, so that a failure never leaves a new question without its key.
+  if options.key?.path() is some(key_path) {
+    check_apart(out, key_path)
+    io.save_or_print(key_path, add => add(key_sheet(question)))
+
+    // Two names for a new file can only be told to be the same once it exists.
+    check_apart(out, key_path) catch SameFile(e) {
+      io.remove(key_path)
+      fail e
+    }
+  }
+
+  io.save_or_print(out, add => add(question_sheet(question)))
+}
+
+fn check_apart(out: Path?, key_path: Path) {
+  if out is some(path) and io.is_same_file(path, key_path) { fail SameFile {} }
 }
 
 fn main() -> u8 {
   options = cli.read<Options>("wheel") catch e { return cli.report(e) }
-  run(options) catch e { return io.report(1, "wheel: {e}") }
+  run(options) catch e {
+    return match e {
+      SameFile(_) => cli.report(cli.invalid("wheel", "--out and --key name the same file"))
+      io.Error(error) => io.report(1, "wheel: {error}")
+    }
+  }
 
   0
 }

@@ -1,5 +1,5 @@
 // These tests run the real main on a simulated machine.
-import server/scenarios { CommandResult, read_file, run_command }
+import server/scenarios { CommandResult, read_file, run_command, write_file }
 
 fn with_tool(scene: fn()) { scenarios.run(main, autostart: false, scene) }
 
@@ -25,5 +25,31 @@ test "says so if it can't save" with scenarios {
       exit_code: 1,
       stderr: "wheel: \"missing/q.svg\": no such file or folder\n",
     }
+  })
+}
+
+test "saves the key beside the question" with scenarios {
+  with_tool(() => {
+    expect run_command("-s 7 -k key.svg")
+      == CommandResult { stdout: question_sheet(Question(:medium, 7)) }
+    expect read_file("key.svg") == key_sheet(Question(:medium, 7))
+  })
+}
+
+test "there's no question if its key can't be saved" with scenarios {
+  with_tool(() => {
+    expect run_command("-s 7 -o q.svg -k missing/key.svg").exit_code == 1
+    expect read_file("q.svg") is none
+  })
+}
+
+test "the key never takes the question's place" with scenarios {
+  with_tool(() => {
+    expect run_command("-s 7 -o q.svg -k ./q.svg").exit_code == 2
+    expect read_file("q.svg") is none
+
+    write_file("q.svg", "earlier")
+    expect run_command("-s 7 -o q.svg -k q.svg").stderr.contains("name the same file")
+    expect read_file("q.svg") == "earlier"
   })
 }

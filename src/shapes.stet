@@ -18,6 +18,8 @@ pub fn pill(center: Vec, width: F64, height: F64) -> Capsule {
   Capsule { from: center - half, to: center + half, radius: height / 2 }
 }
 
+pub fn Capsule.middle(self) -> Vec { @from.mix(@to, 0.5) }
+
 // The clear space between two capsules, which is negative if they overlap.
 pub fn Capsule.gap(self, other: Capsule) -> F64 {
   between = if @separates_ends(other) and other.separates_ends(self) {

@@ -25,4 +25,20 @@ text.motor { font-weight: bold; fill: #17703c; text-anchor: middle }
 .note { font-size: 15px; fill: #59646f }
 .ask { font-size: 20px; font-weight: bold }
 .blank { fill: none; stroke: #1f2933; stroke-width: 1.5 }
+.clockwise { fill: #b5d6f2 }
+.anticlockwise { fill: #fbd0a0 }
+.tag.clockwise { fill: #1b5a96 }
+.tag.anticlockwise { fill: #a84b06 }
+.speed { font-size: 14px; font-weight: bold; fill: #fff; text-anchor: middle }
+.turn.shaft { stroke-width: 2.5 }
+.turn.head { fill: #1f2933 }
+.idle { fill: #eceeef }
+.jammed { fill: #f5b5ae }
+.halo-edge { stroke: #c42b1c }
+.halo { stroke: #fdebe8 }
+.answer { font-size: 22px; font-weight: bold }
+.step { font-weight: bold }
+.connection { fill: #59646f }
+.sum { text-anchor: end }
+.clash { fill: #c42b1c }
 </style>

@@ -20,6 +20,11 @@ pub fn line(class: Str, corners: [Vec]) -> Html {
   "<polyline class='{class}' points='{points(corners)}'/>\n"
 }
 
+pub fn capsule(class: Str, shape: Capsule) -> Html {
+  ends = points([shape.from, shape.to])
+  "<path class='{class}' d='M{ends}' stroke-width='{short(2 * shape.radius)}' stroke-linecap='round'/>\n"
+}
+
 pub fn box(class: Str, corner: Vec, extent: Vec, rounding: F64) -> Html {
   (x, y) = (short(corner.x), short(corner.y))
   (width, height) = (short(extent.x), short(extent.y))

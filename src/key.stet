@@ -1,0 +1,119 @@
+// The answer key. It marks the motion of every wheel, or outlines the loop that jams.
+import markup
+import math { pi, tau }
+import ./drawing { letter }
+import ./layout { outline }
+import ./machine { Machine, Seat }
+import ./question { Question }
+import ./shapes { Capsule, disc, pill, polar, vec }
+import ./sheet { Page }
+import ./svg
+import ./train { Speed }
+import ./verdict { Jam }
+import ./working { Working, direction }
+
+const tag_height = 22.0
+const halo_width = 12.0
+
+// `shapes` are what the marks add to the machine's own outline.
+data Marked { picture: Html, shapes: List<Capsule>, legend: Text }
+
+pub fn key_sheet(question: Question) -> Text {
+  marked = match question.verdict {
+    :turns(routes) => mark_wheels(question.machine, routes.map(route => route.speed))
+    :jammed(jam) => outline_loop(question.machine, jam)
+  }
+
+  bounds = shapes.bounds(layout.all_shapes(question.machine) + marked.shapes)
+  var page = Page("Key to question {question.seed} · {question.level.name}", marked.picture, bounds)
+  page.skip(24)
+  page.write("note", 0, marked.legend)
+  write_working(edit page, working.explain(question))
+  page.finish()
+}
+
+fn write_working(edit page: Page, steps: Working) {
+  page.skip(46)
+  page.write("answer", 0, steps.answer)
+  page.skip(16)
+  for row in steps.rows {
+    page.skip(28)
+    page.write("step", 24, row.axles)
+    page.write("connection", 120, row.connection)
+    page.write("sum", 560, row.sum)
+    page.write(if row.is_clash { "step clash" } else { "step" }, 568, row.motion)
+  }
+
+  page.skip(44)
+  page.write("conclusion", 0, steps.conclusion)
+}
+
+fn mark_wheels(machine: Machine, speeds: [Speed]) -> Marked {
+  var picture = drawing.draw(machine, speeds.map(speed => "{direction(speed)}"))
+  for seat in machine.seats() { picture.add(turn_arrow(machine, seat, speeds[seat.axle])) }
+
+  var tags = List<Capsule>()
+  for axle, speed in speeds {
+    words = "{letter(axle)}: {speed.abs()}"
+    tag = place_tag(machine, axle, 16 + 8 * F64(words.size), tags)
+    frame = shapes.bounds([tag])
+    picture.add(svg.box("tag {direction(speed)}", frame.low, frame.extent(), tag.radius))
+    picture.add(svg.text("speed", tag.middle(), words))
+    tags.push(tag)
+  }
+
+  legend = "Blue wheels turn clockwise, and orange ones anticlockwise. Each tag gives an axle’s speed in rpm."
+  Marked { picture, shapes: tags, legend }
+}
+
+// The gap between a shape and the nearest obstacle, up to the point where more doesn't help.
+fn elbow_room(shape: Capsule, obstacles: [Capsule], enough: F64) -> F64 {
+  var room = enough
+  for obstacle in obstacles { room = min(room, obstacle.gap(shape)) }
+  room
+}
+
+// An arrow on a wheel's face, roughly opposite its label, and away from belts if it can be.
+fn turn_arrow(machine: Machine, seat: Seat, speed: Speed) -> Html {
+  face = layout.face(machine, seat)
+  crossing = layout.fitting_shapes(machine)
+  opposite = drawing.label_angle(machine, seat) + pi
+  angles = [0.0, 0.4, -0.4, 0.8, -0.8, 1.2, -1.2].map(turn => opposite + turn)
+  middle = angles.min_by(angle => -elbow_room(disc(face.at(angle), 0), crossing, 32))
+    else panic("there are angles")
+  sweep = min(28 / face.middle(), 1.1) * F64(speed.top.sign())
+  svg.curved_arrow("turn", disc(face.center, face.middle()), middle - sweep, middle + sweep, 11)
+}
+
+// Puts a tag on a wheel's rim, where it has the most room.
+fn place_tag(machine: Machine, axle: Size, width: F64, tags: [Capsule]) -> Capsule {
+  wheel = outline(machine.axles[axle])
+  obstacles = layout.all_shapes(machine).filter(shape => shape != wheel) + tags
+  places = List.filled_by(48, step => {
+    outward = polar(1, F64(step) * tau / 48 - pi / 2)
+    shift = vec(outward.x * (width - tag_height) / 2, 0)
+    pill(wheel.from + outward * (wheel.radius + 8) + shift, width, tag_height)
+  })
+
+  places.min_by(place => -elbow_room(place, obstacles, 40)) else panic("there are places")
+}
+
+fn outline_loop(machine: Machine, jam: Jam) -> Marked {
+  var parts = jam.round.map(link => outline(machine.axles[link.from]))
+  for belt in machine.belts {
+    link = machine.belt_link(belt)
+    if jam.round.has(link) or jam.round.has(link.reversed()) { parts += layout.runs(machine, belt) }
+  }
+
+  // The pale shapes cover the dark ones, apart from an edge around the whole loop.
+  edges = parts.map(part => Capsule { ..part, radius: part.radius + halo_width })
+  var picture = Html.join(edges.map(edge => svg.capsule("halo-edge", edge)))
+  for edge in edges {
+    picture.add(svg.capsule("halo", Capsule { ..edge, radius: edge.radius - 4 }))
+  }
+
+  var tints = List<Text>.filled(machine.axles.size, "idle")
+  for link in jam.round { tints[link.from] = "jammed" }
+  picture.add(drawing.draw(machine, tints))
+  Marked { picture, shapes: edges, legend: "The loop that jams is outlined in red." }
+}
