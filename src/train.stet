@@ -61,7 +61,7 @@ pub data Route { links: List<Link>, speed: Speed }
 // Nothing connects this axle to the motor.
 pub data Undriven { axle: Size }
 
-// Finds a route to each axle. The routes form a tree, so two that part never meet again.
+// Finds a shortest route to each axle. They form a tree, so two that part never meet again.
 pub fn Train.routes(self) -> List<Route> {
   claim if succeeds {
     result.size == @axle_count
@@ -71,14 +71,14 @@ pub fn Train.routes(self) -> List<Route> {
 
   var found = List<Route?>.filled(@axle_count, none)
   found[driver] = Route { links: [], speed: @motor_speed() }
-  for _ in 1..@axle_count {
+  for longest in 1..@axle_count {
     invariant are_forced(self, found)
 
     for link in @links {
       invariant are_forced(self, found)
 
-      @extend(edit found, link)
-      @extend(edit found, link.reversed())
+      @extend(edit found, link, longest)
+      @extend(edit found, link.reversed(), longest)
     }
   }
 
@@ -103,11 +103,11 @@ spec fn are_forced(train: Train, found: [Route?]) -> Bool {
 pub fn Train.has_link(self, link: Link) -> Bool { @links.has(link) or @links.has(link.reversed()) }
 
 // Follows the link if it leads from an axle that has a route to one that has none.
-fn Train.extend(self, edit found: [Route?], link: Link) {
+fn Train.extend(self, edit found: [Route?], link: Link, longest: Int) {
   proved require @has_link(link) and are_forced(self, found)
   claim are_forced(self, found)
 
-  if found[link.to] is none and found[link.from] is some(route) {
+  if found[link.to] is none and found[link.from] is some(route) and route.links.size < longest {
     speed = link.carry(route.speed)
     proof link_forces(self, link, route.speed, speed)
     found[link.to] = Route { links: route.links + [link], speed }

@@ -15,3 +15,11 @@ test "gears and crossed belts reverse, open belts don't, and small wheels turn f
 test "an axle that nothing drives has no speed" {
   expect Train { axle_count: 2, rpm: 60, links: [] }.routes() fails Undriven { axle: 1 }
 }
+
+test "a route takes the short way round a loop" {
+  links = [(0, 1), (1, 2), (2, 3), (0, 3)].map(((from, to)) => {
+    Link { coupling: :mesh, from, to, from_size: 12, to_size: 12 }
+  })
+
+  expect Train { axle_count: 4, rpm: 60, links }.routes()[3].links == [links[3]]
+}
