@@ -3,7 +3,7 @@ import markup
 import math { pi, tau }
 import ./layout { Face, bucket_radius, center, drum_radius, hub_radius, pixels }
 import ./machine { Axle, Belt, Machine, Seat, Side, radius }
-import ./shapes { Vec, disc, polar, vec }
+import ./shapes { Capsule, Vec, arc, bearing, disc, polar, vec }
 import ./svg
 import ./teeth
 import ./train { driver }
@@ -26,17 +26,12 @@ pub fn draw(machine: Machine, tints: [Text]) -> Html {
   }
 
   for seat in machine.seats() {
-    if seat.is_front or machine.axles[seat.axle].kind is :pulley {
-      rim = layout.pulley(machine, seat)
-      if seat.is_front {
-        parts.push(svg.circle("pulley {tints[seat.axle]}", rim.from, rim.radius))
-      }
-
-      parts.push(svg.circle("wrap", rim.from, rim.radius))
-    }
+    if not seat.is_front { continue }
+    rim = layout.pulley(machine, seat)
+    parts.push(svg.circle("pulley {tints[seat.axle]}", rim.from, rim.radius))
   }
 
-  for belt in machine.belts { parts.push(belt_runs(machine, belt)) }
+  for belt in machine.belts { parts.push(belt_band(machine, belt)) }
   if machine.rope is some(side) { parts.push(hoist(machine, side)) }
   for seat in machine.seats() { parts.push(size_label(machine, seat)) }
   for at, axle in machine.axles {
@@ -63,7 +58,7 @@ fn gear_outline(axle: Axle, root: F64, phase: F64) -> List<Vec> {
   tip = pixels(axle.outer_radius())
 
   // Each corner's radius, and its distance in teeth from the middle of its tooth.
-  profile = [(root, -0.29), (pitch, -0.22), (tip, -0.09), (tip, 0.09), (pitch, 0.22), (root, 0.29)]
+  profile = [(root, -0.28), (pitch, -0.22), (tip, -0.11), (tip, 0.11), (pitch, 0.22), (root, 0.28)]
   var corners = List<Vec>()
   for tooth in 0..axle.size {
     for (reach, offset) in profile {
@@ -75,7 +70,7 @@ fn gear_outline(axle: Axle, root: F64, phase: F64) -> List<Vec> {
   corners
 }
 
-fn belt_runs(machine: Machine, belt: Belt) -> Html {
+fn belt_band(machine: Machine, belt: Belt) -> Html {
   runs = layout.runs(machine, belt)
   var parts = runs.map(run => svg.line("belt", [run.from, run.to]))
   if belt.is_crossed {
@@ -86,7 +81,15 @@ fn belt_runs(machine: Machine, belt: Belt) -> Html {
     parts.insert(1, svg.line("belt-edge", ends))
   }
 
-  Html.join(parts)
+  (from, to) = (layout.pulley(machine, belt.from), layout.pulley(machine, belt.to))
+  Html.join(parts + [wrap(from, to, runs[0].from), wrap(to, from, runs[0].to)])
+}
+
+// The belt lies on the side of a pulley that faces away from its partner, as far as `leaves_at`.
+fn wrap(pulley: Capsule, partner: Capsule, leaves_at: Vec) -> Html {
+  away = bearing(partner.from, pulley.from)
+  sweep = (bearing(pulley.from, leaves_at) - away).cos().acos()
+  svg.line("wrap", arc(pulley, away - sweep, away + sweep))
 }
 
 fn hoist(machine: Machine, side: Side) -> Html {
@@ -105,7 +108,7 @@ fn bucket(knot: Vec) -> Html {
   brim = knot + vec(0, 26)
   depth = 2 * bucket_radius - 30
   Html.join([
-    svg.line("handle", List.filled_by(17, step => brim + polar(26, pi + pi * F64(step) / 16))),
+    svg.line("handle", arc(disc(brim, 26), pi, tau)),
     svg.polygon(
       "bucket",
       [vec(-27, 0), vec(27, 0), vec(19, depth), vec(-19, depth)].map(corner => brim + corner),

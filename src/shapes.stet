@@ -47,6 +47,14 @@ fn Capsule.distance_to(self, point: Vec) -> F64 {
   (offset - along * (offset.dot(along) / along.length_squared()).clamp(0, 1)).length()
 }
 
+// Points along the rim of a disc, from one angle to another.
+pub fn arc(around: Capsule, from: F64, to: F64) -> List<Vec> {
+  List.filled_by(
+    33,
+    step => around.from + polar(around.radius, from + (to - from) * F64(step) / 32),
+  )
+}
+
 pub data Bounds { low: Vec, high: Vec }
 
 pub fn bounds(capsules: [Capsule]) -> Bounds {

@@ -10,6 +10,7 @@ pub const width = 1120.0
 pub const margin = 40.0
 const picture_top = 84.0
 const picture_padding = 26.0
+const picture_height = 700.0
 const largest_scale = 1.3
 
 // A page that grows downward. `y` is how far it has got.
@@ -18,7 +19,8 @@ pub type Page { title: Text, content: Html, pub readonly y: F64 }
 // Starts a page with its heading, and a picture that's scaled to fit.
 pub fn Page.new(subtitle: Str, picture: Html, bounds: Bounds) -> Page {
   extent = bounds.extent()
-  scale = min((width - 2 * (margin + picture_padding)) / extent.x, largest_scale)
+  picture_width = width - 2 * (margin + picture_padding)
+  scale = min(min(picture_width / extent.x, picture_height / extent.y), largest_scale)
   panel = vec(width - 2 * margin, extent.y * scale + 2 * picture_padding)
   corner = vec((width - extent.x * scale) / 2, picture_top + picture_padding)
   content = Html.join([

@@ -1,6 +1,6 @@
 // The few SVG elements that the sheets use. Their colors and fonts are in style.html, by class.
 import markup
-import ./shapes { Capsule, Vec, polar }
+import ./shapes { Capsule, Vec, arc, polar }
 
 fn short(length: F64) -> F64 { (length * 100).round() / 100 }
 
@@ -39,15 +39,12 @@ pub fn text(class: Str, at: Vec, words: Str) -> Html {
 // An arrow along the rim of a disc, from one angle to another, with a head that's `head` long.
 pub fn curved_arrow(class: Str, around: Capsule, from: F64, to: F64, head: F64) -> Html {
   neck = to - (if to > from { head } else { -head }) / around.radius
-  shaft = List.filled_by(17, step => {
-    around.from + polar(around.radius, from + (neck - from) * F64(step) / 16)
-  })
-
+  base = around.from + polar(around.radius, neck)
   barb = polar(head * 0.45, neck)
   tip = around.from + polar(around.radius, to)
   Html.join([
-    line("{class} shaft", shaft),
-    polygon("{class} head", [tip, shaft[16] + barb, shaft[16] - barb]),
+    line("{class} shaft", arc(around, from, neck)),
+    polygon("{class} head", [tip, base + barb, base - barb]),
   ])
 }
 
