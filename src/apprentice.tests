@@ -1,0 +1,165 @@
+// Answers a question from its SVG alone, as an apprentice would. It shares no code with the
+// program.
+import vectors { Vec2 }
+
+pub data Element { classes: List<Text>, points: List<Vec2<F64>>, radius: F64, words: Text }
+
+fn attribute(line: Str, name: Str) -> Text? { (try line.cut_text(" {name}='").1).cut('\'').0 }
+fn number(digits: Str?) -> F64 { digits?.to_float() else panic("expected a number") }
+
+// The sheets have one element on each line.
+pub fn elements(sheet: Str, class: Str) -> List<Element> {
+  var found = List<Element>()
+  for line in sheet.lines() {
+    names = attribute(line.first_bytes(60), "class") else continue
+    if not names.words().has(class) { continue }
+
+    x = attribute(line, "cx") else attribute(line, "x") else ""
+    y = attribute(line, "cy") else attribute(line, "y") else ""
+    pairs = attribute(line, "points") else attribute(line, "d") else "{x},{y}"
+    found.push(Element {
+      classes: names.words().map(name => "{name}"),
+      points: pairs.trim_prefix("M")
+        .words()
+        .map(pair => Vec2 { x: number(pair.cut(',').0), y: number(pair.cut(',').1) }),
+      radius: number(attribute(line, "r") else "0"),
+      words: (line.cut('>').1 else "").cut('<').0,
+    })
+  }
+
+  found
+}
+
+pub data Wheel { axle: Text, center: Vec2<F64>, radius: F64, size: Int, teeth: List<Vec2<F64>> }
+
+pub fn Wheel.is_gear(self) -> Bool { not @teeth.is_empty() }
+fn Wheel.beyond_rim(self, point: Vec2<F64>) -> F64 { (point - @center).length() - @radius }
+
+// Wheels are in the order that they're drawn, so the last is on top.
+pub fn wheel_under(wheels: [Wheel], point: Vec2<F64>) -> Int {
+  wheels.find_last_where(wheel => wheel.beyond_rim(point) < 0) else panic("no wheel is there")
+}
+
+fn read_wheels(sheet: Str) -> List<Wheel> {
+  letters = elements(sheet, "letter")
+  var wheels = List<Wheel>()
+  for shape in elements(sheet, "gear") + elements(sheet, "pulley") {
+    center = Vec2 { x: shape.points.sum(point => point.x), y: shape.points.sum(point => point.y) }
+      / F64(shape.points.size)
+    hub = letters.first_where(letter => (letter.points[0] - center).length() < 1)
+      else panic("a wheel has no letter")
+    tip = shape.points.map(point => (point - center).length()).max_by(reach => reach) else 0.0
+    teeth: List<Vec2<F64>> = if shape.points.size > 1 { shape.points } else { [] }
+    wheels.push(Wheel { axle: hub.words, center, radius: tip + shape.radius, size: 0, teeth })
+  }
+
+  for label in elements(sheet, "size") {
+    edit wheel = wheels[wheel_under(wheels, label.points[0])]
+    digits = if wheel.is_gear() {
+      label.words.strip_suffix("T")
+    } else {
+      label.words.strip_prefix("Ø")
+    }
+
+    wheel.size = digits?.to_int() else panic("a label is on the wrong kind of wheel")
+  }
+
+  wheels
+}
+
+// 1 if an arrow's shaft runs clockwise around this point, and -1 if not.
+pub fn sense(arrow: Element, around: Vec2<F64>) -> Int {
+  if (arrow.points[0] - around).cross(arrow.points[1] - around) > 0 { 1 } else { -1 }
+}
+
+// A speed or a ratio, in lowest terms. Negative means anticlockwise, or reversed.
+pub data Ratio { top: Int, bottom: Int }
+
+pub fn Ratio.times(self, other: Ratio) -> Ratio {
+  common = (@top * other.top).gcd(@bottom * other.bottom)
+  Ratio { top: @top * other.top / common, bottom: @bottom * other.bottom / common }
+}
+
+pub fn Ratio.size(self) -> Text { "{@top.abs()}/{@bottom}".trim_suffix("/1") }
+
+pub data Drive { from: Text, to: Text, ratio: Ratio }
+
+fn both_ways(a: Wheel, b: Wheel, sign: Int) -> List<Drive> {
+  [
+    Drive { from: a.axle, to: b.axle, ratio: Ratio { top: sign * a.size, bottom: b.size } },
+    Drive { from: b.axle, to: a.axle, ratio: Ratio { top: sign * b.size, bottom: a.size } },
+  ]
+}
+
+fn pulley_at(wheels: [Wheel], point: Vec2<F64>) -> Wheel {
+  wheels.first_where(wheel => not wheel.is_gear() and wheel.beyond_rim(point).abs() < 1)
+    else panic("a belt ends in the air")
+}
+
+fn read_drives(sheet: Str, wheels: [Wheel]) -> List<Drive> {
+  var drives = List<Drive>()
+  gears = wheels.filter(wheel => wheel.is_gear())
+  for at, a in gears {
+    for b in gears[..at] {
+      if a.beyond_rim(b.center) - b.radius < 10 { drives += both_ways(a, b, -1) }
+    }
+  }
+
+  for pair in elements(sheet, "belt").chunks(2) {
+    (start, end) = (pair[0].points[0], pair[0].points[1])
+    sides = pair[1].points.map(point => (end - start).cross(point - start) > 0)
+    sign = if sides[0] == sides[1] { 1 } else { -1 }
+    drives += both_ways(pulley_at(wheels, start), pulley_at(wheels, end), sign)
+  }
+
+  drives
+}
+
+pub data Reading { wheels: List<Wheel>, drives: List<Drive>, speeds: Map<Text, Ratio>? }
+
+// `speeds` is none if the machine is jammed.
+pub fn study(sheet: Str) -> Reading {
+  wheels = read_wheels(sheet)
+  drives = read_drives(sheet, wheels)
+  motor = wheels.first_where(wheel => wheel.axle == "A") else panic("there's no axle A")
+  rpm = elements(sheet, "rpm")[0].words.trim_suffix(" rpm").to_int() else panic("no speed")
+
+  var speeds = Map<Text, Ratio>()
+  speeds["A"] = Ratio { top: rpm * sense(elements(sheet, "shaft")[0], motor.center), bottom: 1 }
+  for _ in wheels {
+    for drive in drives {
+      demanded = (speeds.get(drive.from) else continue).times(drive.ratio)
+      if speeds.get_or_insert(drive.to, demanded) != demanded {
+        return Reading { wheels, drives, speeds: none }
+      }
+    }
+  }
+
+  Reading { wheels, drives, speeds }
+}
+
+pub fn bucket_answer(sheet: Str, wheels: [Wheel], speeds: Map<Text, Ratio>) -> Text {
+  rope_top = elements(sheet, "rope")[0].points[0]
+  wheel = wheels[wheel_under(wheels, rope_top)]
+  speed = speeds.get(wheel.axle) else panic("nothing drives the bucket")
+
+  // A clock's hand goes up as it passes nine.
+  verb = if (rope_top.x < wheel.center.x) == (speed.top > 0) { "rises" } else { "falls" }
+  "The bucket {verb}, and its axle, {wheel.axle}, turns at {speed.size()} rpm."
+}
+
+// Whether any corner of one gear's teeth is inside the other gear.
+pub fn teeth_collide(a: Wheel, b: Wheel) -> Bool {
+  a.teeth.any(corner => b.beyond_rim(corner) < 0 and is_inside(corner, b.teeth))
+}
+
+fn is_inside(point: Vec2<F64>, outline: [Vec2<F64>]) -> Bool {
+  var crossings = 0
+  for at, a in outline {
+    b = outline[(at + 1) % outline.size]
+    if (a.y > point.y) == (b.y > point.y) { continue }
+    if point.x < a.x + (b.x - a.x) * (point.y - a.y) / (b.y - a.y) { crossings += 1 }
+  }
+
+  crossings % 2 == 1
+}

@@ -1,0 +1,32 @@
+import ./apprentice { elements }
+import ./levels { Level }
+
+test "wheels are drawn as labeled, and teeth fall into gaps" (level: Level, seed: u64) {
+  wheels = apprentice.study(question_sheet(Question(level, seed))).wheels
+  for wheel in wheels {
+    if not wheel.is_gear() {
+      expect wheel.radius == F64(3 * wheel.size)
+      continue
+    }
+
+    tip_corners = wheel.teeth.count(corner => (corner - wheel.center).length() > wheel.radius - 1)
+    expect tip_corners == 2 * wheel.size
+    for other in wheels {
+      if other.axle != wheel.axle { expect not apprentice.teeth_collide(wheel, other) }
+    }
+  }
+}
+
+test "a jammed machine's sheet has the same words and colors as any other" {
+  questions = List.filled_by(12, seed => Question(:easy, u64(seed)))
+  expect Set.of(questions.map(question => question.outcome())).size == 3
+
+  sheets = questions.map(question_sheet)
+  for class in ["title", "note", "choice"] {
+    expect Set.of(sheets.map(page => elements(page, class).map(text => text.words))).size == 1
+  }
+
+  for class in ["clockwise", "anticlockwise", "jammed", "idle", "halo", "turn", "speed", "answer"] {
+    expect sheets.all(page => elements(page, class).is_empty())
+  }
+}
