@@ -75,10 +75,9 @@ fn belt_band(machine: Machine, belt: Belt) -> Html {
   var parts = runs.map(run => svg.line("belt", [run.from, run.to]))
   if belt.is_crossed {
     // A pale edge shows one run passing over the other.
-    link = machine.belt_link(belt)
-    crossing = F64(link.from_size) / F64(link.from_size + link.to_size)
-    ends = [crossing - 0.06, crossing + 0.06].map(part => runs[1].from.mix(runs[1].to, part))
-    parts.insert(1, svg.line("belt-edge", ends))
+    crossover = layout.crossover(machine, belt)
+    along = polar(13, bearing(runs[1].from, runs[1].to))
+    parts.insert(1, svg.line("belt-edge", [crossover - along, crossover + along]))
   }
 
   (from, to) = (layout.pulley(machine, belt.from), layout.pulley(machine, belt.to))

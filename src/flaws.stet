@@ -1,10 +1,16 @@
 // What would make a machine's picture misleading or hard to read.
 import ./layout { Fitting, outline, pixels }
 import ./machine { Axle, Machine, distance_squared, gears_touch, radius, visible_gap }
-import ./shapes { Capsule }
+import ./shapes { Capsule, disc }
 import ./teeth
 
-pub type Flaw = bad_mesh | wheels_crowded | fitting_blocked | teeth_collide | label_hidden
+pub type Flaw =
+  | bad_mesh
+  | wheels_crowded
+  | fitting_blocked
+  | teeth_collide
+  | crossover_unclear
+  | label_hidden
 
 pub fn find(machine: Machine) -> Flaw? {
   for at, axle in machine.axles {
@@ -23,6 +29,10 @@ pub fn find(machine: Machine) -> Flaw? {
   for at, fitting in fittings {
     if not is_clear(machine, fitting, fittings[..at]) { return :fitting_blocked }
   }
+
+  crossed = machine.belts.filter(belt => belt.is_crossed)
+  crossovers = crossed.map(belt => disc(layout.crossover(machine, belt), 0))
+  if not are_apart(crossovers, machine.axles.map(outline)) { return :crossover_unclear }
 
   if machine.seats().any(seat => layout.label_angle(machine, seat) is none) { return :label_hidden }
   none

@@ -42,3 +42,9 @@ test "a pulley or a drum leaves room for the tooth count behind it" {
   expect flaw([Axle { ..gear(0, 0, 24), front_pulley: 40 }]) == :label_hidden
   expect flaw([gear(0, 0, 12)], rope: :right) == :label_hidden
 }
+
+test "a belt crosses itself in the open" {
+  crossed = Belt { ..open_belt(0, 1), is_crossed: true }
+  expect flaw([pulley(0, 0, 20), pulley(200, 0, 20)], [crossed]) is none
+  expect flaw([pulley(0, 0, 20), pulley(140, 0, 20)], [crossed]) == :crossover_unclear
+}

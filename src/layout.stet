@@ -24,6 +24,12 @@ pub fn runs(machine: Machine, belt: Belt) -> List<Capsule> {
   shapes.tangents(pulley(machine, belt.from), pulley(machine, belt.to), belt.is_crossed, belt_width)
 }
 
+// Where the runs of a crossed belt pass each other.
+pub fn crossover(machine: Machine, belt: Belt) -> Vec {
+  (from, to) = (pulley(machine, belt.from), pulley(machine, belt.to))
+  from.middle().mix(to.middle(), from.radius / (from.radius + to.radius))
+}
+
 pub data Hoist { rope: Capsule, bucket: Capsule }
 
 pub fn hoist(machine: Machine, side: Side) -> Hoist {

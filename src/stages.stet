@@ -111,7 +111,7 @@ fn add_belt(edit rng: Rng, edit machine: Machine, kind: Kind, heading: F64) {
   size = pick(edit rng, wide_sizes)
   front_pulley: WheelSize? = if to.is_front { pick(edit rng, front_choices(size)) } else { none }
   distance =
-    pixels(radius(machine.axles[last].size) + radius(size)) + float_between(edit rng, 70, 130)
+    pixels(radius(machine.axles[last].size) + radius(size)) + float_between(edit rng, 70, 160)
   place = center(machine.axles[last]) + polar(distance, heading)
   machine.axles.push(Axle { center: nearest_point(place), kind, size, front_pulley })
   machine.belts.push(Belt { from, to, is_crossed: rng.chance(0.5) })
