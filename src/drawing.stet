@@ -58,7 +58,7 @@ fn gear_outline(axle: Axle, root: F64, phase: F64) -> List<Vec> {
   tip = pixels(axle.outer_radius())
 
   // Each corner's radius, and its distance in teeth from the middle of its tooth.
-  profile = [(root, -0.28), (pitch, -0.22), (tip, -0.11), (tip, 0.11), (pitch, 0.22), (root, 0.28)]
+  profile = [(root, -0.27), (pitch, -0.21), (tip, -0.1), (tip, 0.1), (pitch, 0.21), (root, 0.27)]
   var corners = List<Vec>()
   for tooth in 0..axle.size {
     for (reach, offset) in profile {
@@ -123,11 +123,15 @@ pub fn label_angle(machine: Machine, seat: Seat) -> F64 {
   layout.label_angle(machine, seat) else panic("a printed machine has room for its labels")
 }
 
+pub fn label_place(machine: Machine, seat: Seat) -> Vec {
+  layout.face(machine, seat).at(label_angle(machine, seat))
+}
+
 fn size_label(machine: Machine, seat: Seat) -> Html {
   axle = machine.axles[seat.axle]
   is_gear = axle.kind is :gear and not seat.is_front
   words = if is_gear { "{axle.size}T" } else { "Ø{machine.pulley_size(seat)}" }
-  svg.text("size", layout.face(machine, seat).at(label_angle(machine, seat)), words)
+  svg.text("size", label_place(machine, seat), words)
 }
 
 fn motor_sign(machine: Machine) -> Html {

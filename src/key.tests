@@ -3,7 +3,14 @@ import ./levels { Level }
 import ./sheet { question_sheet }
 
 test "the key agrees with an apprentice who sees only the question" (level: Level, seed: u64) {
-  question = Question(level, seed)
+  expect_agreement(Question(level, seed))
+}
+
+test "a wheel that's hemmed in still gets a tag that hides no number" {
+  expect_agreement(Question(:hard, 583))
+}
+
+fn expect_agreement(question: Question) {
   (asked, key) = (question_sheet(question), key_sheet(question))
   reading = apprentice.study(asked)
   if reading.speeds is some(speeds) {

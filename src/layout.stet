@@ -110,13 +110,15 @@ pub fn face(machine: Machine, seat: Seat) -> Face {
   Face { center: center(axle), inner, outer }
 }
 
+pub fn label_shape(place: Vec) -> Capsule { pill(place, 28, 12) }
+
 // Where a wheel's size is printed: below or above the hub if it can, clear of belts and rope.
 pub fn label_angle(machine: Machine, seat: Seat) -> F64? {
   ring = face(machine, seat)
   crossing = fitting_shapes(machine)
   for step in [0, 12, 1, -1, 11, -11, 2, -2, 10, -10, 3, -3, 9, -9, 4, -4, 8, -8, 6, -6] {
     angle = pi / 2 + F64(step) * tau / 24
-    label = pill(ring.at(angle), 28, 12)
+    label = label_shape(ring.at(angle))
     reach =
       max((label.from - ring.center).length(), (label.to - ring.center).length()) + label.radius
     is_on_face = label.gap(disc(ring.center, ring.inner)) >= 2 and reach <= ring.outer - 1.5

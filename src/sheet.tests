@@ -2,7 +2,15 @@ import ./apprentice { elements }
 import ./levels { Level }
 
 test "wheels are drawn as labeled, and teeth fall into gaps" (level: Level, seed: u64) {
-  wheels = apprentice.study(question_sheet(Question(level, seed))).wheels
+  expect_true_wheels(Question(level, seed))
+}
+
+test "teeth don't clip where a ring uses up all their play" {
+  expect_true_wheels(Question(:easy, 800))
+}
+
+fn expect_true_wheels(question: Question) {
+  wheels = apprentice.study(question_sheet(question)).wheels
   for wheel in wheels {
     if not wheel.is_gear() {
       expect wheel.radius == F64(3 * wheel.size)
