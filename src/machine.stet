@@ -139,6 +139,12 @@ pub fn Machine.belt_link(self, belt: Belt) -> Link {
 }
 
 pub fn Machine.train(self) -> Train {
+  // The answer is worked out from every mesh that can be seen, and from no other.
+  claim every to in 0..@axles.size { has_meshes(@axles, result.links, to, to) }
+  claim every link in result.links {
+    if link.coupling is :mesh { is_seen_mesh(@axles, link) }
+  }
+
   links = @meshes() + @belts.map(belt => @belt_link(belt))
   Train { axle_count: @axles.size, rpm: @rpm, links }
 }
