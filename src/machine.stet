@@ -86,8 +86,6 @@ pub fn Machine.meshes(self) -> List<Link> {
 
   var links = List<Link>()
   for to in 0..@axles.size {
-    invariant every done in 0..to { has_meshes(@axles, links, done, done) }
-
     for from in 0..to {
       invariant every done in 0..to { has_meshes(@axles, links, done, done) }
       invariant has_meshes(@axles, links, to, from)

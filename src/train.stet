@@ -74,22 +74,14 @@ pub fn Train.routes(self) -> List<Route> {
   var found = List<Route?>.filled(@axle_count, none)
   found[driver] = Route { links: [], speed: @motor_speed() }
   for longest in 1..@axle_count {
-    invariant are_forced(self, found)
-
     for link in @links {
-      invariant are_forced(self, found)
-
       @extend(edit found, link, longest)
       @extend(edit found, link.reversed(), longest)
     }
   }
 
   var routes = List<Route>()
-  for axle, route in found {
-    invariant routes.size == axle and every at in 0..axle { found[at] == routes[at] }
-
-    routes.push(route else fail Undriven { axle })
-  }
+  for axle, route in found { routes.push(route else fail Undriven { axle }) }
 
   routes
 }

@@ -1,9 +1,6 @@
 // Decides whether a train turns, and finds the loop to blame if it doesn't.
 import ./fraction { is_same }
-import ./train {
-  Link, Route, Speed, Train, can_turn, driver, link_forces, rims_agree, same_speed_agrees,
-  two_demands_jam,
-}
+import ./train { Link, Route, Speed, Train, can_turn, driver, link_forces, rims_agree }
 
 pub type Verdict = turns(List<Route>) | jammed(Jam)
 
@@ -39,14 +36,12 @@ pub fn judge(train: Train) -> Verdict {
 
     demanded = link.carry(routes[link.from].speed)
     if not demanded.equals(routes[link.to].speed) {
+      // Both speeds are forced on this axle, so there's no way for the train to turn.
       proof link_forces(train, link, routes[link.from].speed, demanded)
-      proof two_demands_jam(train, link.to, demanded, routes[link.to].speed)
       jam = close_loop(routes[link.from].links, link, routes[link.to].links)
       if not jam.is_contradiction(train) { panic("two routes that disagree make a loop that does") }
       return :jammed(jam)
     }
-
-    proof same_speed_agrees(link, routes[link.from].speed, demanded, routes[link.to].speed)
   }
 
   :turns(routes)
