@@ -10,3 +10,10 @@
 4. The key answers the picture that I was given: if I read the picture correctly, I get the key's answer.
 5. I can read the picture: teeth fall into gaps, and nothing hides a wheel, a number or the bucket.
 6. The question doesn't give its answer away.
+
+## Other rules
+- Axles are lettered from the motor, A, to the bucket, leaving out I and O.
+- Every machine has a mesh, a belt and a shared axle, and no mesh or belt joins two wheels of one size.
+- In a machine that turns, every axle makes between 4 and 600 turns a minute.
+- A loop whose directions agree but whose speeds don't is jammed, since belts never slip. A jammed machine's speed is 0.
+- `--out` and `--key` replace existing files, and may not name the same one. The key is saved first, so if the question then can't be written, the new key stays.
