@@ -1,6 +1,6 @@
 // A machine's parts and where they are. Meshes aren't stored: they follow from the positions, so
 // that the picture and the answer can't disagree about them.
-import ./train { Link, Train }
+import ./train { Link, Speed, Train, can_turn }
 
 // Lengths are whole tenths of a pixel, and y grows downward.
 pub const pixel = 10
@@ -143,6 +143,47 @@ pub fn Machine.train(self) -> Train {
     if link.coupling is :mesh { is_seen_mesh(@axles, link) }
   }
 
+  // Nothing is lost or added on the way to the answer: no mesh, belt, size or crossing.
+  claim result.axle_count == @axles.size
+  claim every speeds: List<Speed> { can_turn(result, speeds) == can_run(self, speeds) }
+
   links = @meshes() + @belts.map(belt => @belt_link(belt))
   Train { axle_count: @axles.size, rpm: @rpm, links }
+}
+
+// Whether the axles can turn at these speeds. This is the rule as an apprentice would read it from
+// the picture, so it's stated of the wheels and belts, and not of the links that are made from
+// them.
+pub spec fn can_run(machine: Machine, speeds: [Speed]) -> Bool {
+  speeds.size == machine.axles.size
+    and speeds.size > 0
+    and speeds[0].top == machine.rpm * speeds[0].bottom
+    and (every to in 0..speeds.size {
+      every from in 0..to {
+        suits_gears(machine.axles[from], machine.axles[to], speeds[from], speeds[to])
+      }
+    })
+    and every belt in machine.belts { suits_belt(machine.axles, belt, speeds) }
+}
+
+// Gears that touch pass the same number of teeth a minute, and turn opposite ways.
+spec fn suits_gears(a: Axle, b: Axle, a_speed: Speed, b_speed: Speed) -> Bool {
+  if appear_to_touch(a, b) {
+    b_speed.top * b.size * a_speed.bottom == -(a_speed.top * a.size * b_speed.bottom)
+  }
+}
+
+// The rims of a belt's pulleys move equally fast. They turn the same way, unless it's crossed.
+spec fn suits_belt(axles: [Axle], belt: Belt, speeds: [Speed]) -> Bool {
+  require speeds.size == axles.size
+
+  (a, b) = (belt.from, belt.to)
+  if a.axle >= axles.size or b.axle >= axles.size { return false }
+  a_rim = speeds[a.axle].top * diameter(axles[a.axle], a.is_front) * speeds[b.axle].bottom
+  b_rim = speeds[b.axle].top * diameter(axles[b.axle], b.is_front) * speeds[a.axle].bottom
+  if belt.is_crossed { b_rim == -a_rim } else { b_rim == a_rim }
+}
+
+spec fn diameter(axle: Axle, is_front: Bool) -> Int {
+  if is_front { axle.front_pulley else 0 } else { axle.size }
 }
