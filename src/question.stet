@@ -3,8 +3,9 @@ import random { Rng }
 import ./builder
 import ./flaws
 import ./levels { Level }
-import ./machine { Machine, Side }
-import ./train { Speed, can_turn }
+import ./fraction { is_same }
+import ./machine { Machine, Side, can_run }
+import ./train { Route, Speed }
 import ./verdict { Verdict, judge }
 
 pub type Question {
@@ -13,13 +14,25 @@ pub type Question {
   pub readonly machine: Machine,
   pub readonly verdict: Verdict,
 }
+  // Whatever makes a question, its verdict is true of its own machine.
+  claim is_true_of(@verdict, @machine)
+
+spec fn is_true_of(verdict: Verdict, machine: Machine) -> Bool {
+  match verdict {
+    :turns(routes) => can_run(machine, routes.map(route => route.speed))
+      and (every route in routes { route.speed.top != 0 })
+      and every speeds: List<Speed> {
+        if can_run(machine, speeds) {
+          every axle, route in routes { is_same(speeds[axle], route.speed) }
+        }
+      }
+    :jammed(_) => every speeds: List<Speed> { not can_run(machine, speeds) }
+  }
+}
 
 pub fn Question.new(level: Level, seed: u64) -> Question {
   claim flaws.find(result.machine) is none
-  claim match result.verdict {
-    :turns(routes) => can_turn(result.machine.train(), routes.map(route => route.speed))
-    :jammed(_) => every speeds: List<Speed> { not can_turn(result.machine.train(), speeds) }
-  }
+  claim result.level == level and result.seed == seed
 
   var rng = random.stream(seed, Int(level))
 
@@ -46,11 +59,34 @@ pub type Outcome = rises | falls | jammed
 
 pub fn Question.rope(self) -> Side { @machine.rope else panic("a finished machine has a bucket") }
 
-pub fn Question.outcome(self) -> Outcome {
-  match @verdict {
-    :turns(routes) => bucket_motion(routes[@machine.last_axle()].speed, @rope())
-    :jammed(_) => :jammed
+// How the motor drives the bucket's axle, which is the last. It's none if the machine is jammed.
+pub fn Question.bucket_route(self) -> Route? {
+  claim every speeds: List<Speed> {
+    if can_run(@machine, speeds) {
+      result is some(route) and is_same(speeds[speeds.size - 1], route.speed)
+    }
   }
+
+  :turns(routes) = @verdict else return none
+  routes[@machine.last_axle()]
+}
+
+pub fn Question.outcome(self) -> Outcome {
+  // However the machine can run, the bucket goes with the rope's side of the last axle.
+  claim every speeds: List<Speed> {
+    if can_run(@machine, speeds) and @machine.rope is some(side) {
+      spec downward = speeds[speeds.size - 1].top * side.x
+      (result is :rises and downward < 0) or (result is :falls and downward > 0)
+    }
+  }
+
+  // And if it can't run, the bucket is never said to move.
+  claim if result is not :jammed {
+    any speeds: List<Speed> { can_run(@machine, speeds) }
+  }
+
+  route = @bucket_route() else return :jammed
+  bucket_motion(route.speed, @rope())
 }
 
 fn bucket_motion(drum: Speed, rope: Side) -> Outcome {

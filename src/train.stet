@@ -71,6 +71,11 @@ pub fn Train.routes(self) -> List<Route> {
       and result[driver].speed == @motor_speed()
   }
 
+  // Every axle moves, so each has a direction.
+  claim if succeeds {
+    every route in result { route.speed.top != 0 }
+  }
+
   var found = List<Route?>.filled(@axle_count, none)
   found[driver] = Route { links: [], speed: @motor_speed() }
   for longest in 1..@axle_count {
@@ -90,7 +95,7 @@ spec fn are_forced(train: Train, found: [Route?]) -> Bool {
   found.size == train.axle_count
     and found[driver]?.speed == train.motor_speed()
     and every axle, entry in found {
-      if entry is some(route) { is_forced(train, axle, route.speed) }
+      if entry is some(route) { is_forced(train, axle, route.speed) and route.speed.top != 0 }
     }
 }
 

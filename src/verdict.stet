@@ -21,6 +21,10 @@ pub fn judge(train: Train) -> Verdict {
     }
   }
 
+  claim if succeeds and result is :turns(routes) {
+    every route in routes { route.speed.top != 0 }
+  }
+
   // A machine that could turn is never called jammed.
   claim if succeeds and result is :jammed(_) {
     every speeds: List<Speed> { not can_turn(train, speeds) }

@@ -21,11 +21,9 @@ table connection(coupling: Coupling) -> Str {
 
 pub fn explain(question: Question) -> Working {
   motor = question.machine.train().motor_speed()
-  route = match question.verdict {
-    :turns(routes) => routes[question.machine.last_axle()]
-    :jammed(jam) => return explain_jam(motor, jam)
-  }
+  if question.verdict is :jammed(jam) { return explain_jam(motor, jam) }
 
+  route = question.bucket_route() else panic("a machine that isn't jammed turns")
   axle = letter(question.machine.last_axle())
   outcome = question.outcome()
   winding = if outcome is :rises { "winds it up" } else { "lets it out" }
