@@ -6,7 +6,7 @@ import ./levels { Level }
 import ./fraction { is_same }
 import ./machine { Machine, Side, can_run }
 import ./train { Route, Speed }
-import ./verdict { Verdict, judge }
+import ./verdict { Verdict, is_to_blame, judge }
 
 pub type Question {
   pub readonly level: Level,
@@ -26,7 +26,8 @@ spec fn is_true_of(verdict: Verdict, machine: Machine) -> Bool {
           every axle, route in routes { is_same(speeds[axle], route.speed) }
         }
       }
-    :jammed(_) => every speeds: List<Speed> { not can_run(machine, speeds) }
+    :jammed(jam) => is_to_blame(jam, machine.train())
+      and every speeds: List<Speed> { not can_run(machine, speeds) }
   }
 }
 

@@ -1,6 +1,8 @@
 // Decides whether a train turns, and finds the loop to blame if it doesn't.
 import ./fraction { is_same }
-import ./train { Link, Route, Speed, Train, can_turn, driver, link_forces, rims_agree }
+import ./train {
+  Link, Route, Speed, Train, can_turn, carried_alike, driver, link_forces, rims_agree,
+}
 
 pub type Verdict = turns(List<Route>) | jammed(Jam)
 
@@ -30,7 +32,7 @@ pub fn judge(train: Train) -> Verdict {
     every speeds: List<Speed> { not can_turn(train, speeds) }
   }
 
-  claim if succeeds and result is :jammed(jam) { jam.is_contradiction(train) }
+  claim if succeeds and result is :jammed(jam) { is_to_blame(jam, train) }
 
   routes = train.routes()
   for at, link in train.links {
@@ -62,6 +64,8 @@ fn close_loop(out: [Link], bridge: Link, back: [Link]) -> Jam {
 
 // Whether this is a loop of the train's own links that demands two motions of one axle.
 pub fn Jam.is_contradiction(self, train: Train) -> Bool {
+  claim if result { is_to_blame(self, train) }
+
   (axle, speed) = walk(train, @lead_in) else return false
   (axle_again, speed_again) = walk(train, @lead_in + @round) else return false
   axle == axle_again and not speed.equals(speed_again)
@@ -69,12 +73,55 @@ pub fn Jam.is_contradiction(self, train: Train) -> Bool {
 
 // Follows links from the motor to an axle and its speed. Returns none if they don't join up.
 fn walk(train: Train, links: [Link]) -> (Int, Speed)? {
+  claim if result is some((end, end_speed)) { leads_to(train, links, end, end_speed) }
+
   var axle = driver, speed = train.motor_speed()
-  for link in links {
+  for at, link in links {
+    invariant leads_to(train, links[..at], axle, speed)
+
     if link.from != axle or not train.has_link(link) { return none }
+    next = link.carry(speed)
+    prove every speeds: List<Speed> {
+      if suits(train, links[..at + 1], speeds) { is_same(speeds[link.to], next) }
+    } by {
+      carried_alike(link, speeds[link.from], speeds[link.to], speed, next)
+    }
+
     axle = link.to
-    speed = link.carry(speed)
+    speed = next
   }
 
   (axle, speed)
+}
+
+// The loop is closed, and it and its lead-in would jam the motor even with every other link gone.
+pub spec fn is_to_blame(jam: Jam, train: Train) -> Bool {
+  links = jam.lead_in + jam.round
+  joins_up(train, links)
+    and end_of(links) == end_of(jam.lead_in)
+    and every speeds: List<Speed> { not suits(train, links, speeds) }
+}
+
+// These are the train's own links, and each starts where the one before it ends.
+spec fn joins_up(train: Train, links: [Link]) -> Bool {
+  every at, link in links { train.has_link(link) and link.from == end_of(links[..at]) }
+}
+
+spec fn end_of(links: [Link]) -> Int { links.last()?.to else driver }
+
+// Whether the speeds suit the motor and just these links.
+spec fn suits(train: Train, links: [Link], speeds: [Speed]) -> Bool {
+  speeds.size == train.axle_count
+    and is_same(speeds[driver], train.motor_speed())
+    and every link in links {
+      link.from < speeds.size
+        and link.to < speeds.size
+        and rims_agree(link, speeds[link.from], speeds[link.to])
+    }
+}
+
+spec fn leads_to(train: Train, links: [Link], axle: Int, speed: Speed) -> Bool {
+  joins_up(train, links) and axle == end_of(links) and every speeds: List<Speed> {
+    if suits(train, links, speeds) { is_same(speeds[axle], speed) }
+  }
 }

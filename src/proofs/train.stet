@@ -12,7 +12,7 @@ pub proof fn link_forces(train: Train, link: Link, from: Speed, to: Speed) {
   }
 }
 
-proof fn carried_alike(link: Link, from: Speed, to: Speed, other_from: Speed, other_to: Speed) {
+pub proof fn carried_alike(link: Link, from: Speed, to: Speed, other_from: Speed, other_to: Speed) {
   require rims_agree(link, from, to), rims_agree(link, other_from, other_to)
   require is_same(from, other_from)
   claim is_same(to, other_to)
