@@ -2,9 +2,12 @@
 import markup
 import ./drawing { letter }
 import ./layout
+import ./levels { Level }
+import ./machine { Machine }
 import ./question { Outcome, Question }
 import ./shapes { Bounds, vec }
 import ./svg
+import ./train { Link }
 
 pub const width = 1120.0
 pub const margin = 40.0
@@ -48,10 +51,18 @@ table choice(outcome: Outcome) -> Str {
 }
 
 pub fn question_sheet(question: Question) -> Text {
-  machine = question.machine
+  // This repeats the code on purpose, so that a later edit can't bring the verdict in.
+  claim result == ask_about(question.machine, question.level, question.seed)
+
+  ask_about(question.machine, question.level, question.seed)
+}
+
+// This can't give the answer away, since it isn't given the verdict and works out no speed.
+fn ask_about(machine: Machine, level: Level, seed: u64) -> Text {
+  claim Link.carry never called
+
   picture = drawing.draw(machine, machine.axles.map(_ => "plain"))
-  var page =
-    Page("Question {question.seed} · {question.level.name}", picture, layout.bounds(machine))
+  var page = Page("Question {seed} · {level.name}", picture, layout.bounds(machine))
   page.skip(24)
   page.write(
     "note",

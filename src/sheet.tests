@@ -1,5 +1,4 @@
 import ./apprentice { elements }
-import ./levels { Level }
 
 test "wheels are drawn as labeled, and teeth fall into gaps" (level: Level, seed: u64) {
   expect_true_wheels(Question(level, seed))
