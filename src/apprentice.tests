@@ -67,9 +67,33 @@ fn read_wheels(sheet: Str) -> List<Wheel> {
   wheels
 }
 
-// 1 if an arrow's shaft runs clockwise around this point, and -1 if not.
-pub fn sense(arrow: Element, around: Vec2<F64>) -> Int {
-  if (arrow.points[0] - around).cross(arrow.points[1] - around) > 0 { 1 } else { -1 }
+// The shaft runs from `tail` to `neck`, and the head from there to `tip`.
+pub data Arrow { tail: Vec2<F64>, neck: Vec2<F64>, tip: Vec2<F64> }
+
+// Goes by the heads, as a person does, and not by the order of the points in the file.
+pub fn arrows(sheet: Str, class: Str) -> List<Arrow> {
+  parts = elements(sheet, class)
+  shafts = parts.filter(part => part.classes.has("shaft"))
+  heads = parts.filter(part => part.classes.has("head"))
+  if shafts.size != heads.size { panic("an arrow has no head, or no shaft") }
+  List.filled_by(heads.size, at => read_arrow(shafts[at].points, heads[at].points))
+}
+
+fn read_arrow(shaft: [Vec2<F64>], head: [Vec2<F64>]) -> Arrow {
+  // The tip is the corner that faces the shortest side.
+  sides = [(head[0], head[1], head[2]), (head[1], head[2], head[0]), (head[2], head[0], head[1])]
+  (tip, a, b) = sides.min_by(side => (side.1 - side.2).length()) else panic("there are sides")
+  neck = a.mix(b, 0.5)
+
+  inward = if (shaft[0] - neck).length() < 1 { shaft.reversed() } else { copy shaft }
+  if (inward[inward.size - 1] - neck).length() >= 1 { panic("an arrow's head is off its shaft") }
+  if (tip - neck).dot(neck - inward[inward.size - 2]) <= 0 { panic("an arrow's head is backward") }
+  Arrow { tail: inward[0], neck, tip }
+}
+
+// 1 if it points clockwise around this place, and -1 if not.
+pub fn Arrow.sense(self, around: Vec2<F64>) -> Int {
+  if (@neck - around).cross(@tip - @neck) > 0 { 1 } else { -1 }
 }
 
 // A speed or a ratio, in lowest terms. Negative means anticlockwise, or reversed.
@@ -124,8 +148,11 @@ pub fn study(sheet: Str) -> Reading {
   motor = wheels.first_where(wheel => wheel.axle == "A") else panic("there's no axle A")
   rpm = elements(sheet, "rpm")[0].words.trim_suffix(" rpm").to_int() else panic("no speed")
 
+  [arrow] = arrows(sheet, "motor") else panic("the motor needs one arrow")
+  if not 0 < motor.beyond_rim(arrow.neck) < 25 { panic("the motor's arrow isn't beside axle A") }
+
   var speeds = Map<Text, Ratio>()
-  speeds["A"] = Ratio { top: rpm * sense(elements(sheet, "shaft")[0], motor.center), bottom: 1 }
+  speeds["A"] = Ratio { top: rpm * arrow.sense(motor.center), bottom: 1 }
   for _ in wheels {
     for drive in drives {
       demanded = (speeds.get(drive.from) else continue).times(drive.ratio)
@@ -138,14 +165,36 @@ pub fn study(sheet: Str) -> Reading {
   Reading { wheels, drives, speeds }
 }
 
-pub fn bucket_answer(sheet: Str, wheels: [Wheel], speeds: Map<Text, Ratio>) -> Text {
-  rope_top = elements(sheet, "rope")[0].points[0]
-  wheel = wheels[wheel_under(wheels, rope_top)]
-  speed = speeds.get(wheel.axle) else panic("nothing drives the bucket")
+pub data Hoist { axle: Text, hangs_left: Bool }
 
-  // A clock's hand goes up as it passes nine.
-  verb = if (rope_top.x < wheel.center.x) == (speed.top > 0) { "rises" } else { "falls" }
-  "The bucket {verb}, and its axle, {wheel.axle}, turns at {speed.size()} rpm."
+pub fn read_hoist(sheet: Str, wheels: [Wheel]) -> Hoist {
+  [drum] = elements(sheet, "drum") else panic("there has to be one drum")
+  wheel = wheels.first_where(wheel => (wheel.center - drum.points[0]).length() < 1)
+    else panic("the drum is on no axle")
+
+  [top, knot] = elements(sheet, "rope")[0].points.sorted_by(end => end.y) else panic("no rope")
+  leaves_rim =
+    ((top.x - wheel.center.x).abs() - drum.radius).abs() < 1 and (top.y - wheel.center.y).abs() < 1
+  if not leaves_rim or knot.x != top.x { panic("the rope doesn't hang from the drum's side") }
+  if elements(sheet, "handle")[0].points.all(point => (point - knot).length() > 1) {
+    panic("the bucket isn't on the rope")
+  }
+
+  Hoist { axle: wheel.axle, hangs_left: top.x < wheel.center.x }
+}
+
+// A clock's hand goes up as it passes nine.
+pub fn Hoist.rises(self, speed: Ratio) -> Bool { @hangs_left == (speed.top > 0) }
+
+pub fn bucket_answer(sheet: Str, wheels: [Wheel], speeds: Map<Text, Ratio>) -> Text {
+  hoist = read_hoist(sheet, wheels)
+  speed = speeds.get(hoist.axle) else panic("nothing drives the bucket")
+  verb = if hoist.rises(speed) { "rises" } else { "falls" }
+  "The bucket {verb}, and its axle, {hoist.axle}, turns at {speed.size()} rpm."
+}
+
+pub fn words(sheet: Str, class: Str) -> List<Text> {
+  elements(sheet, class).map(text => text.words)
 }
 
 // Whether any corner of one gear's teeth is inside the other gear.

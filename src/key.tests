@@ -24,12 +24,12 @@ fn expect_agreement(question: Question) {
 
 // Every wheel has one arrow that points its way, and a tag with its speed.
 fn expect_marks(key: Str, wheels: [Wheel], speeds: Map<Text, Ratio>) {
-  arrows = elements(key, "turn").filter(part => part.classes.has("shaft"))
+  arrows = apprentice.arrows(key, "turn")
   tags = elements(key, "speed")
   for at, wheel in wheels {
     speed = speeds.get(wheel.axle) else panic("nothing drives a wheel")
-    own = arrows.filter(arrow => apprentice.wheel_under(wheels, arrow.points[0]) == at)
-    expect own.map(arrow => apprentice.sense(arrow, wheel.center)) == [speed.top.sign()]
+    own = arrows.filter(arrow => apprentice.wheel_under(wheels, arrow.tail) == at)
+    expect own.map(arrow => arrow.sense(wheel.center)) == [speed.top.sign()]
     expect tags.any(tag => tag.words == "{wheel.axle}: {speed.size()}")
   }
 

@@ -1,4 +1,4 @@
-import ./apprentice { elements }
+import ./apprentice { elements, words }
 
 test "wheels are drawn as labeled, and teeth fall into gaps" (level: Level, seed: u64) {
   expect_true_wheels(Question(level, seed))
@@ -24,13 +24,30 @@ fn expect_true_wheels(question: Question) {
   }
 }
 
+test "the sheet asks about the axle that the bucket hangs from" (level: Level, seed: u64) {
+  page = question_sheet(Question(level, seed))
+  wheels = apprentice.study(page).wheels
+  axle = apprentice.read_hoist(page, wheels).axle
+  expect words(page, "ask") == [
+    "1. The motor tries to turn axle A as the arrow shows. Does the bucket rise or fall?",
+    "2. How fast does the bucket’s axle, {axle}, turn?",
+  ]
+  expect words(page, "choice")
+    == ["It rises.", "It falls.", "Neither: the machine is jammed.", "rpm"]
+  expect words(page, "number") == ["Question {seed} · {level.name}"]
+
+  // No two axles share a letter, and the bucket's is the last.
+  letters = words(page, "letter").sorted()
+  expect "ABCDEFGHJKLMNPQRSTUVWXYZ".starts_with(letters.join("")) and letters.last() == axle
+}
+
 test "a jammed machine's sheet has the same words and colors as any other" {
   questions = List.filled_by(12, seed => Question(:easy, u64(seed)))
   expect Set.of(questions.map(question => question.outcome())).size == 3
 
   sheets = questions.map(question_sheet)
   for class in ["title", "note", "choice"] {
-    expect Set.of(sheets.map(page => elements(page, class).map(text => text.words))).size == 1
+    expect Set.of(sheets.map(page => words(page, class))).size == 1
   }
 
   for class in ["clockwise", "anticlockwise", "jammed", "idle", "halo", "turn", "speed", "answer"] {
