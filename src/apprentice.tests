@@ -1,34 +1,7 @@
 // Answers a question from its SVG alone, as an apprentice would. It shares no code with the
 // program.
 import vectors { Vec2 }
-
-pub data Element { classes: List<Text>, points: List<Vec2<F64>>, radius: F64, words: Text }
-
-fn attribute(line: Str, name: Str) -> Text? { (try line.cut_text(" {name}='").1).cut('\'').0 }
-fn number(digits: Str?) -> F64 { digits?.to_float() else panic("expected a number") }
-
-// The sheets have one element on each line.
-pub fn elements(sheet: Str, class: Str) -> List<Element> {
-  var found = List<Element>()
-  for line in sheet.lines() {
-    names = attribute(line.first_bytes(60), "class") else continue
-    if not names.words().has(class) { continue }
-
-    x = attribute(line, "cx") else attribute(line, "x") else ""
-    y = attribute(line, "cy") else attribute(line, "y") else ""
-    pairs = attribute(line, "points") else attribute(line, "d") else "{x},{y}"
-    found.push(Element {
-      classes: names.words().map(name => "{name}"),
-      points: pairs.trim_prefix("M")
-        .words()
-        .map(pair => Vec2 { x: number(pair.cut(',').0), y: number(pair.cut(',').1) }),
-      radius: number(attribute(line, "r") else "0"),
-      words: (line.cut('>').1 else "").cut('<').0,
-    })
-  }
-
-  found
-}
+import ./browser { elements }
 
 pub data Wheel { axle: Text, center: Vec2<F64>, radius: F64, size: Int, teeth: List<Vec2<F64>> }
 
@@ -191,10 +164,6 @@ pub fn bucket_answer(sheet: Str, wheels: [Wheel], speeds: Map<Text, Ratio>) -> T
   speed = speeds.get(hoist.axle) else panic("nothing drives the bucket")
   verb = if hoist.rises(speed) { "rises" } else { "falls" }
   "The bucket {verb}, and its axle, {hoist.axle}, turns at {speed.size()} rpm."
-}
-
-pub fn words(sheet: Str, class: Str) -> List<Text> {
-  elements(sheet, class).map(text => text.words)
 }
 
 // Whether any corner of one gear's teeth is inside the other gear.

@@ -1,4 +1,5 @@
-import ./apprentice { Ratio, Reading, Wheel, elements }
+import ./apprentice { Ratio, Reading, Wheel }
+import ./browser { elements }
 import ./levels { Level }
 import ./sheet { question_sheet }
 

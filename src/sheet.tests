@@ -1,4 +1,5 @@
-import ./apprentice { elements, words }
+import ./apprentice
+import ./browser { elements, words }
 
 test "wheels are drawn as labeled, and teeth fall into gaps" (level: Level, seed: u64) {
   expect_true_wheels(Question(level, seed))
