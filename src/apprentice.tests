@@ -1,22 +1,27 @@
 // Answers a question from its SVG alone, as an apprentice would. It shares no code with the
 // program.
 import vectors { Vec2 }
-import ./browser { elements }
+import ./browser { Element, elements }
 
 pub data Wheel { axle: Text, center: Vec2<F64>, radius: F64, size: Int, teeth: List<Vec2<F64>> }
 
 pub fn Wheel.is_gear(self) -> Bool { not @teeth.is_empty() }
-fn Wheel.beyond_rim(self, point: Vec2<F64>) -> F64 { (point - @center).length() - @radius }
+pub fn Wheel.beyond_rim(self, point: Vec2<F64>) -> F64 { (point - @center).length() - @radius }
 
 // Wheels are in the order that they're drawn, so the last is on top.
 pub fn wheel_under(wheels: [Wheel], point: Vec2<F64>) -> Int {
   wheels.find_last_where(wheel => wheel.beyond_rim(point) < 0) else panic("no wheel is there")
 }
 
+// The shape of each wheel, in the same order as a Reading's `wheels`.
+pub fn wheel_shapes(sheet: Str) -> List<Element> {
+  elements(sheet, "gear") + elements(sheet, "pulley")
+}
+
 fn read_wheels(sheet: Str) -> List<Wheel> {
   letters = elements(sheet, "letter")
   var wheels = List<Wheel>()
-  for shape in elements(sheet, "gear") + elements(sheet, "pulley") {
+  for shape in wheel_shapes(sheet) {
     center = Vec2 { x: shape.points.sum(point => point.x), y: shape.points.sum(point => point.y) }
       / F64(shape.points.size)
     hub = letters.first_where(letter => (letter.points[0] - center).length() < 1)
@@ -79,12 +84,13 @@ pub fn Ratio.times(self, other: Ratio) -> Ratio {
 
 pub fn Ratio.size(self) -> Text { "{@top.abs()}/{@bottom}".trim_suffix("/1") }
 
-pub data Drive { from: Text, to: Text, ratio: Ratio }
+// `ratio` has the two printed sizes, and `runs` is empty unless it's a belt.
+pub data Drive { from: Text, to: Text, ratio: Ratio, runs: List<Element> }
 
-fn both_ways(a: Wheel, b: Wheel, sign: Int) -> List<Drive> {
+fn both_ways(a: Wheel, b: Wheel, sign: Int, runs: [Element]) -> List<Drive> {
   [
-    Drive { from: a.axle, to: b.axle, ratio: Ratio { top: sign * a.size, bottom: b.size } },
-    Drive { from: b.axle, to: a.axle, ratio: Ratio { top: sign * b.size, bottom: a.size } },
+    Drive { from: a.axle, to: b.axle, ratio: Ratio { top: sign * a.size, bottom: b.size }, runs },
+    Drive { from: b.axle, to: a.axle, ratio: Ratio { top: sign * b.size, bottom: a.size }, runs },
   ]
 }
 
@@ -98,7 +104,7 @@ fn read_drives(sheet: Str, wheels: [Wheel]) -> List<Drive> {
   gears = wheels.filter(wheel => wheel.is_gear())
   for at, a in gears {
     for b in gears[..at] {
-      if a.beyond_rim(b.center) - b.radius < 10 { drives += both_ways(a, b, -1) }
+      if a.beyond_rim(b.center) - b.radius < 10 { drives += both_ways(a, b, -1, []) }
     }
   }
 
@@ -106,13 +112,19 @@ fn read_drives(sheet: Str, wheels: [Wheel]) -> List<Drive> {
     (start, end) = (pair[0].points[0], pair[0].points[1])
     sides = pair[1].points.map(point => (end - start).cross(point - start) > 0)
     sign = if sides[0] == sides[1] { 1 } else { -1 }
-    drives += both_ways(pulley_at(wheels, start), pulley_at(wheels, end), sign)
+    drives += both_ways(pulley_at(wheels, start), pulley_at(wheels, end), sign, pair)
   }
 
   drives
 }
 
 pub data Reading { wheels: List<Wheel>, drives: List<Drive>, speeds: Map<Text, Ratio>? }
+
+pub fn Reading.drive(self, from: Str, to: Str) -> Drive {
+  [drive] = @drives.filter(drive => drive.from == from and drive.to == to)
+    else panic("two axles aren't joined, or are joined twice")
+  drive
+}
 
 // `speeds` is none if the machine is jammed.
 pub fn study(sheet: Str) -> Reading {

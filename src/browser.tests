@@ -118,6 +118,24 @@ pub fn View.style(self, element: Element, property: Str) -> Text? {
   rules.sorted_by(rule => (rule.classes.size, rule.tag != "")).last()?.value
 }
 
+pub type Color = red | orange | blue | other
+
+// What a person would call the color of an element's "fill" or "stroke".
+pub fn View.color(self, element: Element, property: Str) -> Color {
+  hex = @style(element, property)?.strip_prefix("#") else return :other
+  rgb = hex.parse_digits(16) else panic("a color isn't a number")
+  (red, green, blue) = (Int(rgb / 65536), Int(rgb / 256 % 256), Int(rgb % 256))
+  if blue > red + 40 and blue > green > red { return :blue }
+  if red <= blue + 40 { return :other }
+
+  // From red to yellow, the hue goes from 0 to 60 degrees.
+  match 60 * (green - blue) / (red - blue) {
+    -10..=10 => :red
+    20..=38 => :orange
+    else => :other
+  }
+}
+
 pub fn View.font_size(self, text: Element) -> F64 {
   font = @style(text, "font-size") else @style(text, "font") else ""
   number(font.words().filter_map(word => word.strip_suffix("px")).first())
@@ -138,6 +156,8 @@ pub fn Frame.overlaps(self, other: Frame) -> Bool {
     and @low.y < other.high.y
     and other.low.y < @high.y
 }
+
+pub fn Frame.nearest(self, point: Vec2<F64>) -> Vec2<F64> { point.max(@low).min(@high) }
 
 // The upright rectangle around an element.
 pub fn View.frame(self, element: Element) -> Frame {

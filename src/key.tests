@@ -1,5 +1,5 @@
-import ./apprentice { Ratio, Reading, Wheel }
-import ./browser { elements }
+import ./apprentice { Drive, Ratio, Reading, Wheel }
+import ./browser { Color, View, elements, words }
 import ./levels { Level }
 import ./sheet { question_sheet }
 
@@ -14,10 +14,19 @@ test "a wheel that's hemmed in still gets a tag that hides no number" {
 fn expect_agreement(question: Question) {
   (asked, key) = (question_sheet(question), key_sheet(question))
   reading = apprentice.study(asked)
+
+  // The key has the question's number, and shows the same machine.
+  expect words(key, "number") == [words(asked, "number")[0].replace("Question", "Key to question")]
+  shown = apprentice.study(key)
+  expect shown.wheels == reading.wheels and shown.drives == reading.drives
+  expect shown.speeds == reading.speeds
+  expect apprentice.read_hoist(key, shown.wheels) == apprentice.read_hoist(asked, reading.wheels)
+
   if reading.speeds is some(speeds) {
     expect elements(key, "answer")[0].words
       == apprentice.bucket_answer(asked, reading.wheels, speeds)
     expect_marks(key, reading.wheels, speeds)
+    expect_colors(key, reading.wheels, speeds)
   } else {
     expect_loop(key, reading)
   }
@@ -44,6 +53,33 @@ fn expect_marks(key: Str, wheels: [Wheel], speeds: Map<Text, Ratio>) {
   }
 }
 
+// Each wheel has the color that the legend gives its direction, and so does the tag on its rim.
+fn expect_colors(key: Str, wheels: [Wheel], speeds: Map<Text, Ratio>) {
+  expect words(key, "note")[0]
+    .starts_with("Blue wheels turn clockwise, and orange ones anticlockwise.")
+  view = View(key)
+  for at, shape in apprentice.wheel_shapes(key) {
+    expect view.color(shape, "fill") == legend_color(speeds, wheels[at].axle)
+  }
+
+  labels = elements(key, "speed")
+  expect labels.size == speeds.size
+  for at, tag in elements(key, "tag") {
+    axle = labels[at].words.cut(':').0
+    frame = view.frame(tag)
+    expect view.color(tag, "fill") == legend_color(speeds, axle)
+    expect frame.holds(view.frame(labels[at]))
+    expect wheels.any(
+      wheel => wheel.axle == axle and wheel.beyond_rim(frame.nearest(wheel.center)) < 0
+    )
+  }
+}
+
+fn legend_color(speeds: Map<Text, Ratio>, axle: Str) -> Color {
+  speed = speeds.get(axle) else panic("nothing drives an axle")
+  if speed.top > 0 { :blue } else { :orange }
+}
+
 // The loop that the key names is in the picture, contradicts itself, and is the one that's
 // outlined.
 fn expect_loop(key: Str, reading: Reading) {
@@ -52,18 +88,39 @@ fn expect_loop(key: Str, reading: Reading) {
     answer.strip_prefix("The machine is jammed by the loop ") else panic("the key missed a jam")
   axles = named.cut('.').0.split_text("–").map(axle => "{axle}")
   expect axles.first() == axles.last() and Set.of(axles).size == axles.size - 1
+  expect named.cut('.').1 == " The bucket stays still: 0 rpm."
 
+  drives = List.filled_by(axles.size - 1, at => reading.drive(axles[at], axles[at + 1]))
   var round = Ratio { top: 1, bottom: 1 }
-  for at in 1..axles.size {
-    drives = reading.drives.filter(drive => drive.from == axles[at - 1] and drive.to == axles[at])
-    expect drives.size == 1
-    round = round.times(drives[0].ratio)
-  }
+  for drive in drives { round = round.times(drive.ratio) }
 
   expect round != Ratio { top: 1, bottom: 1 }
+  expect_outline(key, reading.wheels, drives)
+}
 
-  discs = elements(key, "halo").filter(halo => halo.points[0] == halo.points[1])
-  outlined =
-    discs.map(halo => reading.wheels[apprentice.wheel_under(reading.wheels, halo.points[0])].axle)
-  expect Set.of(outlined) == Set.of(axles)
+// A red edge shows around each of the loop's wheels and belts, and around nothing else.
+fn expect_outline(key: Str, wheels: [Wheel], round: [Drive]) {
+  expect words(key, "note") == ["The loop that jams is outlined in red."]
+  view = View(key)
+  (edges, halos) = (elements(key, "halo-edge"), elements(key, "halo"))
+  expect edges.map(edge => edge.points) == halos.map(halo => halo.points)
+  for at, edge in edges {
+    expect view.color(edge, "stroke") == :red and edge.radius >= halos[at].radius + 2
+  }
+
+  axles = round.map(drive => drive.from)
+  discs = halos.filter(halo => halo.points[0] == halo.points[1])
+  outlined = discs.map(halo => wheels[apprentice.wheel_under(wheels, halo.points[0])].axle)
+  expect outlined.sorted() == axles.sorted()
+  for at, axle in outlined {
+    expect wheels.all(wheel => wheel.axle != axle or wheel.radius < discs[at].radius)
+  }
+
+  runs = round.flat_map(drive => drive.runs)
+  expect halos.size == discs.size + runs.size
+  expect runs.all(run => halos.any(halo => halo.points == run.points and halo.radius > 4))
+
+  for at, shape in apprentice.wheel_shapes(key) {
+    expect view.color(shape, "fill") == if axles.has(wheels[at].axle) { :red } else { :other }
+  }
 }
