@@ -118,7 +118,12 @@ fn read_drives(sheet: Str, wheels: [Wheel]) -> List<Drive> {
   drives
 }
 
-pub data Reading { wheels: List<Wheel>, drives: List<Drive>, speeds: Map<Text, Ratio>? }
+pub data Reading {
+  wheels: List<Wheel>,
+  drives: List<Drive>,
+  motor: Ratio,
+  speeds: Map<Text, Ratio>?,
+}
 
 pub fn Reading.drive(self, from: Str, to: Str) -> Drive {
   [drive] = @drives.filter(drive => drive.from == from and drive.to == to)
@@ -130,24 +135,25 @@ pub fn Reading.drive(self, from: Str, to: Str) -> Drive {
 pub fn study(sheet: Str) -> Reading {
   wheels = read_wheels(sheet)
   drives = read_drives(sheet, wheels)
-  motor = wheels.first_where(wheel => wheel.axle == "A") else panic("there's no axle A")
+  first = wheels.first_where(wheel => wheel.axle == "A") else panic("there's no axle A")
   rpm = elements(sheet, "rpm")[0].words.trim_suffix(" rpm").to_int() else panic("no speed")
 
   [arrow] = arrows(sheet, "motor") else panic("the motor needs one arrow")
-  if not 0 < motor.beyond_rim(arrow.neck) < 25 { panic("the motor's arrow isn't beside axle A") }
+  if not 0 < first.beyond_rim(arrow.neck) < 25 { panic("the motor's arrow isn't beside axle A") }
 
+  motor = Ratio { top: rpm * arrow.sense(first.center), bottom: 1 }
   var speeds = Map<Text, Ratio>()
-  speeds["A"] = Ratio { top: rpm * arrow.sense(motor.center), bottom: 1 }
+  speeds["A"] = motor
   for _ in wheels {
     for drive in drives {
       demanded = (speeds.get(drive.from) else continue).times(drive.ratio)
       if speeds.get_or_insert(drive.to, demanded) != demanded {
-        return Reading { wheels, drives, speeds: none }
+        return Reading { wheels, drives, motor, speeds: none }
       }
     }
   }
 
-  Reading { wheels, drives, speeds }
+  Reading { wheels, drives, motor, speeds }
 }
 
 pub data Hoist { axle: Text, hangs_left: Bool }

@@ -19,7 +19,7 @@ fn expect_agreement(question: Question) {
   expect words(key, "number") == [words(asked, "number")[0].replace("Question", "Key to question")]
   shown = apprentice.study(key)
   expect shown.wheels == reading.wheels and shown.drives == reading.drives
-  expect shown.speeds == reading.speeds
+  expect shown.motor == reading.motor and shown.speeds == reading.speeds
   expect apprentice.read_hoist(key, shown.wheels) == apprentice.read_hoist(asked, reading.wheels)
 
   if reading.speeds is some(speeds) {
