@@ -2,6 +2,7 @@
 
 ## Open questions
 - **May two gears share an axle?** Seen from the front, a gear that meshes with the smaller of the two would overlap the larger without meshing, and SPEC.md says that gears that appear to touch are meshed. So for now a shared axle carries a gear and a pulley, or two pulleys, and never two gears.
+- **Are any sheets in use that were printed before a jam's working kept to its level's speeds?** That fix gave a new machine to about 7% of medium numbers and 5% of hard ones, all of them jammed. A sheet shows no version, so a key that's made now for one of those would show another machine. For now, none are assumed to be in use.
 
 ## Rules that must always hold
 1. Gears that appear to touch count as meshed, and no others do.
@@ -15,5 +16,6 @@
 - Axles are lettered from the motor, A, to the bucket, leaving out I and O.
 - Every machine has a mesh, a belt and a shared axle, and no mesh or belt joins two wheels of one size.
 - In a machine that turns, every axle makes between 4 and 600 turns a minute.
+- A level's limit on fractions covers every speed that its key prints, including the way round a jammed loop. Going round that loop the other way may still give finer fractions.
 - A loop whose directions agree but whose speeds don't is jammed, since belts never slip. A jammed machine's speed is 0.
 - `--out` and `--key` replace existing files, and may not name the same one. The key is saved first, so if the question then can't be written, the new key stays.

@@ -5,6 +5,7 @@ import ./layout
 import ./machine { Machine, Side }
 import ./stages { Stage }
 import ./train { Speed }
+import ./verdict { judge }
 
 // The largest picture, in pixels, whose numbers can still be read on a sheet.
 pub const max_width = 1400.0
@@ -14,7 +15,7 @@ const width_per_stage = 130.0
 const tries_per_stage = 400
 const max_steps = 80
 
-// `finest` is the largest denominator that any axle's speed may have.
+// `finest` is the largest denominator that any speed on the key may have.
 pub data Plan { stages: List<Stage>, finest: Int, rope: Side }
 
 // Returns none if it gives up, as it may on a plan that hardly fits the sheet.
@@ -73,6 +74,15 @@ fn has_good_numbers(machine: Machine, finest: Int) -> Bool {
   routes = train.routes() catch _ { panic("each stage connects the axles that it adds") }
   train.links.all(link => link.from_size != link.to_size)
     and routes.all(route => is_handy(route.speed.abs(), finest))
+    and has_handy_key(machine, finest)
+}
+
+// A jam's working goes all the way round its loop, so it has speeds that no shortest route does.
+fn has_handy_key(machine: Machine, finest: Int) -> Bool {
+  train = machine.train()
+  found = judge(train) catch _ { panic("each stage connects the axles that it adds") }
+  :jammed(jam) = found else return true
+  jam.speeds(train.motor_speed()).all(speed => speed.bottom <= finest)
 }
 
 fn is_handy(speed: Speed, finest: Int) -> Bool {

@@ -36,6 +36,16 @@ pub spec fn rims_agree(link: Link, from: Speed, to: Speed) -> Bool {
   if link.coupling is :open_belt { to_rim == from_rim } else { to_rim == -from_rim }
 }
 
+// The motor's speed, and then the speed after each link.
+pub fn speeds_along(motor: Speed, links: [Link]) -> List<Speed> {
+  claim result.size == links.size + 1 and result[0] == motor
+  claim every at, link in links { rims_agree(link, result[at], result[at + 1]) }
+
+  var speeds: List<Speed> = [motor]
+  for at, link in links { speeds.push(link.carry(speeds[at])) }
+  speeds
+}
+
 pub data Train { axle_count: Size, rpm: Int, links: List<Link> }
   where axle_count > 0
     and rpm != 0

@@ -1,13 +1,16 @@
 // Decides whether a train turns, and finds the loop to blame if it doesn't.
 import ./fraction { is_same }
 import ./train {
-  Link, Route, Speed, Train, can_turn, carried_alike, driver, link_forces, rims_agree,
+  Link, Route, Speed, Train, can_turn, carried_alike, driver, link_forces, rims_agree, speeds_along,
 }
 
 pub type Verdict = turns(List<Route>) | jammed(Jam)
 
 // `lead_in` brings a motion to one axle, and `round` comes back to that axle with another.
 pub data Jam { lead_in: List<Link>, round: List<Link> }
+
+// The speeds that the motor demands, all the way to the end of the loop.
+pub fn Jam.speeds(self, motor: Speed) -> List<Speed> { speeds_along(motor, @lead_in + @round) }
 
 pub fn judge(train: Train) -> Verdict {
   // The speeds suit every mesh and belt, and no other speeds do.

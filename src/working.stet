@@ -1,7 +1,7 @@
 // The key's words: its answer, and the steps that lead there.
 import ./drawing { letter }
 import ./question { Question }
-import ./train { Coupling, Link, Speed, driver }
+import ./train { Coupling, Link, Speed, driver, speeds_along }
 import ./verdict { Jam }
 
 pub data Row { axles: Text, connection: Text, sum: Text, motion: Text, is_clash: Bool = false }
@@ -36,7 +36,7 @@ pub fn explain(question: Question) -> Working {
 
 fn explain_jam(motor: Speed, jam: Jam) -> Working {
   links = jam.lead_in + jam.round
-  speeds = speeds_along(motor, links)
+  speeds = jam.speeds(motor)
   (first, second) = (jam.lead_in.size, links.size)
   var steps = rows(speeds, links)
   steps[first].is_clash = true
@@ -49,13 +49,6 @@ fn explain_jam(motor: Speed, jam: Jam) -> Working {
     rows: steps,
     conclusion: "{axle} can’t turn at {motion(speeds[first])} and at {motion(speeds[second])}, so nothing moves.",
   }
-}
-
-// The motor's speed, and then the speed after each link.
-fn speeds_along(motor: Speed, links: [Link]) -> List<Speed> {
-  var speeds: List<Speed> = [motor]
-  for at, link in links { speeds.push(link.carry(speeds[at])) }
-  speeds
 }
 
 fn rows(speeds: [Speed], links: [Link]) -> List<Row> {
