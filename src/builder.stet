@@ -21,6 +21,7 @@ pub data Plan { stages: List<Stage>, finest: Int, rope: Side }
 // Returns none if it gives up, as it may on a plan that hardly fits the sheet.
 pub fn build(edit rng: Rng, plan: Plan) -> Machine? {
   claim if result is some(machine) { flaws.find(machine) is none and machine.rope == plan.rope }
+  claim if result is some(machine) { has_good_numbers(machine, plan.finest) }
 
   // drafts[n] has the first n stages.
   var drafts = List<Machine>()
@@ -29,7 +30,8 @@ pub fn build(edit rng: Rng, plan: Plan) -> Machine? {
     done = drafts.size - 1
     if done == plan.stages.size {
       finished = Machine { ..drafts[done], rope: plan.rope }
-      if flaws.find(finished) is none and fits(finished, max_width) { return finished }
+      is_legible = flaws.find(finished) is none and fits(finished, max_width)
+      if is_legible and has_good_numbers(finished, plan.finest) { return finished }
     } else if extend(edit rng, drafts[done], plan, done) is some(next) {
       drafts.push(next)
       continue
@@ -69,7 +71,7 @@ fn fits(machine: Machine, width: F64) -> Bool {
 }
 
 // Every link changes the speed, and every speed is one that can be worked out by hand.
-fn has_good_numbers(machine: Machine, finest: Int) -> Bool {
+pub fn has_good_numbers(machine: Machine, finest: Int) -> Bool {
   train = machine.train()
   routes = train.routes() catch _ { panic("each stage connects the axles that it adds") }
   train.links.all(link => link.from_size != link.to_size)

@@ -11,6 +11,8 @@ pub table Level | stages: Int | fewest_loops: Int | most_loops: Int | finest: In
 }
 
 pub fn Level.plan(self, edit rng: Rng, jams: Bool) -> Plan {
+  claim result.finest == @finest
+
   var loops = List<Stage>()
   if jams { loops.push(@pick_loop(edit rng, jams: true)) }
   loop_count = rng.between(@fewest_loops, @most_loops)

@@ -17,6 +17,10 @@ pub type Question {
   // Whatever makes a question, its verdict is true of its own machine.
   claim is_true_of(@verdict, @machine)
 
+  // Nor can it skip the checks on the picture and the numbers.
+  claim flaws.find(@machine) is none and @machine.rope is not none
+  claim has_simple_speeds(@verdict, @machine, @level)
+
 spec fn is_true_of(verdict: Verdict, machine: Machine) -> Bool {
   match verdict {
     :turns(routes) => can_run(machine, routes.map(route => route.speed))
@@ -31,8 +35,20 @@ spec fn is_true_of(verdict: Verdict, machine: Machine) -> Bool {
   }
 }
 
+spec fn has_simple_speeds(verdict: Verdict, machine: Machine, level: Level) -> Bool {
+  finest = if level is :hard { 4 } else { 1 }
+  match verdict {
+    :turns(routes) => every route in routes {
+      route.speed.bottom <= finest
+        and 4 * route.speed.bottom <= route.speed.top.abs() <= 600 * route.speed.bottom
+    }
+    :jammed(jam) => every speed in jam.speeds(machine.train().motor_speed()) {
+      speed.bottom <= finest
+    }
+  }
+}
+
 pub fn Question.new(level: Level, seed: u64) -> Question {
-  claim flaws.find(result.machine) is none
   claim result.level == level and result.seed == seed
 
   var rng = random.stream(seed, Int(level))
@@ -48,7 +64,8 @@ pub fn Question.new(level: Level, seed: u64) -> Question {
 
 // A new plan keeps `jams`, so that the kinds that are harder to build don't become rarer answers.
 fn invent(edit rng: Rng, level: Level, jams: Bool) -> Machine {
-  claim flaws.find(result) is none
+  claim flaws.find(result) is none and result.rope is not none
+  claim builder.has_good_numbers(result, level.finest)
 
   loop {
     plan = level.plan(edit rng, jams)

@@ -30,6 +30,8 @@ pub fn judge(train: Train) -> Verdict {
     every route in routes { route.speed.top != 0 }
   }
 
+  claim if succeeds and result is :turns(routes) { routes == train.routes() }
+
   // A machine that could turn is never called jammed.
   claim if succeeds and result is :jammed(_) {
     every speeds: List<Speed> { not can_turn(train, speeds) }
