@@ -53,3 +53,15 @@ test "the key never takes the question's place" with scenarios {
     expect read_file("q.svg") == "earlier"
   })
 }
+
+test "files are replaced, and the new key stays if the question can't be saved" with scenarios {
+  with_tool(() => {
+    for name in ["q.svg", "key.svg"] { write_file(name, "earlier") }
+    expect run_command("-s 7 -l easy -o q.svg -k key.svg") == CommandResult {}
+    expect read_file("q.svg") == question_sheet(Question(:easy, 7))
+    expect read_file("key.svg") == key_sheet(Question(:easy, 7))
+
+    expect run_command("-s 8 -l easy -o missing/q.svg -k key.svg").exit_code == 1
+    expect read_file("key.svg") == key_sheet(Question(:easy, 8))
+  })
+}
