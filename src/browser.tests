@@ -11,6 +11,19 @@ pub data Element {
   words: Text,
 }
 
+pub fn Element.is_any(self, names: [Str]) -> Bool { names.any(name => @classes.has(name)) }
+
+// Points along a line, at most two units apart.
+pub fn Element.dots(self) -> List<Vec2<F64>> {
+  var dots = List<Vec2<F64>>()
+  for at, to in @points[1..] {
+    steps = 1 + ((to - @points[at]).length().to_int() else panic("a line is finite")) / 2
+    for step in 0..=steps { dots.push(@points[at].mix(to, F64(step) / F64(steps))) }
+  }
+
+  dots
+}
+
 fn attribute(line: Str, name: Str) -> Text? { (try line.cut_text(" {name}='").1).cut('\'').0 }
 fn number(digits: Str?) -> F64 { digits?.to_float() else panic("expected a number") }
 

@@ -85,20 +85,23 @@ fn turn_arrow(machine: Machine, seat: Seat, speed: Speed) -> Html {
   svg.curved_arrow("turn", disc(face.center, face.middle()), middle - sweep, middle + sweep, 11)
 }
 
-// Puts a tag on a wheel's rim, where it has the most room. In a crowd it covers teeth, not words.
+// Puts a tag on a wheel's rim, where it has the most room. In a crowd it covers teeth, and not
+// words or the bucket.
 fn place_tag(machine: Machine, axle: Size, width: F64, tags: [Capsule]) -> Capsule {
   wheel = outline(machine.axles[axle])
   obstacles = layout.all_shapes(machine).filter(shape => shape != wheel) + tags
   labels = machine.seats().map(seat => layout.label_shape(drawing.label_place(machine, seat)))
   hubs = machine.axles.map(other => disc(layout.center(other), layout.hub_radius))
-  writing = labels + hubs + tags
+  var spared = labels + hubs + tags + [layout.motor_sign(machine).label]
+  if machine.rope is some(side) { spared.push(layout.hoist(machine, side).bucket) }
+
   places = List.filled_by(48, step => {
     outward = polar(1, F64(step) * tau / 48 - pi / 2)
     shift = vec(outward.x * (width - tag_height) / 2, 0)
     pill(wheel.from + outward * (wheel.radius + 8) + shift, width, tag_height)
   })
 
-  places.min_by(place => (-elbow_room(place, writing, 2), -elbow_room(place, obstacles, 40)))
+  places.min_by(place => (-elbow_room(place, spared, 2), -elbow_room(place, obstacles, 40)))
     else panic("there are places")
 }
 

@@ -1,6 +1,7 @@
 // Both sheets can be read. These go by what's drawn, and not by the shapes that `flaws` checked.
 import vectors { Vec2 }
-import ./browser { Frame, View }
+import ./apprentice
+import ./browser { Element, Frame, View, elements }
 import ./key { key_sheet }
 import ./levels { Level }
 import ./question { Question }
@@ -14,7 +15,7 @@ fn sheets(level: Level, seed: u64) -> List<Text> {
 test "the picture fits its panel, and everything fits the page" (level: Level, seed: u64) {
   for page in sheets(level, seed) {
     view = View(page)
-    panel = view.frame(browser.elements(page, "panel")[0])
+    panel = view.frame(elements(page, "panel")[0])
     for element in view.picture {
       expect panel.holds(view.frame_on_page(element))
       if element.tag == "text" { expect view.font_size(element) * view.scale >= 8 }
@@ -28,4 +29,101 @@ test "the picture fits its panel, and everything fits the page" (level: Level, s
       expect not frames[..at].any(other => other.overlaps(frame))
     }
   }
+}
+
+test "nothing hides a number or a letter" (level: Level, seed: u64) {
+  for page in sheets(level, seed) { expect_clear_writing(View(page)) }
+}
+
+fn expect_clear_writing(view: View) {
+  cords =
+    view.picture.filter(part => part.is_any(["belt", "wrap", "rope"])).flat_map(cord => cord.dots())
+  for at, text in view.picture {
+    if text.tag != "text" { continue }
+    frame = view.frame(text)
+
+    // A belt or a rope would spoil words even from behind, unless they're on a tag that covers it.
+    if not text.classes.has("speed") { expect cords.all(dot => frame.nearest(dot) != dot) }
+    expect view.picture[at + 1..]
+        .filter(later => covers(view, later, frame))
+        .map(later => later.classes)
+      == []
+  }
+}
+
+fn covers(view: View, part: Element, frame: Frame) -> Bool {
+  match part.tag {
+    "circle" => (frame.nearest(part.points[0]) - part.points[0]).length() < part.radius
+    "polyline" => part.dots().any(dot => frame.nearest(dot) == dot)
+    else => view.frame(part).overlaps(frame)
+  }
+}
+
+test "nothing hides a wheel, a belt or the bucket" (level: Level, seed: u64) {
+  for page in sheets(level, seed) {
+    expect_back_to_front(View(page))
+    expect_clear_bucket(page)
+  }
+}
+
+test "a tag that's short of room still keeps off the bucket" {
+  expect_clear_bucket(key_sheet(Question(:hard, 670)))
+}
+
+// Each part is drawn after those that could otherwise cover it.
+fn expect_back_to_front(view: View) {
+  for at, part in view.picture {
+    earlier = view.picture[..at]
+    if part.is_any(["halo", "halo-edge"]) {
+      expect earlier.all(under => under.is_any(["halo", "halo-edge"]))
+    }
+
+    if not part.is_any(["gear", "pulley"]) { continue }
+    for under in earlier {
+      expect not under.is_any(["belt", "wrap", "drum", "rope"])
+      if under.is_any(["gear", "pulley"]) { expect not view.frame(part).holds(view.frame(under)) }
+    }
+  }
+}
+
+fn expect_clear_bucket(page: Str) {
+  view = View(page)
+  wheels = apprentice.study(page).wheels
+  others = view.picture.filter(part => part.is_any(["belt", "motor", "tag"]))
+  expect not elements(page, "bucket").is_empty()
+  for bucket in elements(page, "bucket") {
+    frame = view.frame(bucket)
+    expect wheels.all(wheel => wheel.beyond_rim(frame.nearest(wheel.center)) > 0)
+    expect not others.any(other => covers(view, other, frame))
+  }
+}
+
+test "a belt goes round the far side of its pulleys, and over no other axle's wheel" (
+  level: Level,
+  seed: u64,
+) {
+  page = question_sheet(Question(level, seed))
+  reading = apprentice.study(page)
+  wraps = elements(page, "wrap")
+  for drive in reading.drives {
+    [run, back] = drive.runs else continue
+    strangers = reading.wheels.filter(wheel => wheel.axle != drive.from and wheel.axle != drive.to)
+    expect (run.dots() + back.dots()).all(dot => strangers.all(wheel => wheel.beyond_rim(dot) > 10))
+
+    for end in 0..2 {
+      expect wraps.any(
+        wrap => turns_back(wrap.points, run.points[1 - end], run.points[end], back.points[end])
+      )
+    }
+  }
+}
+
+// Whether a curve carries straight on from the run that goes from `start` to `end`, and reaches
+// `rejoin`.
+fn turns_back(curve: [Vec2<F64>], start: Vec2<F64>, end: Vec2<F64>, rejoin: Vec2<F64>) -> Bool {
+  [copy curve, curve.reversed()].any(points => {
+    (points[0] - end).length() < 1
+      and (points[1] - points[0]).dot(end - start) > 0
+      and (points[points.size - 1] - rejoin).length() < 1
+  })
 }
