@@ -1,11 +1,14 @@
 import ./apprentice { Drive, Ratio, Reading, Wheel }
 import ./browser { Color, View, elements, words }
+import ./cases
 import ./levels { Level }
 import ./sheet { question_sheet }
 
 test "the key agrees with an apprentice who sees only the question" (level: Level, seed: u64) {
   expect_agreement(Question(level, seed))
 }
+
+test "each kind of key agrees with the apprentice" { expect_agreement(each(cases.all).question()) }
 
 test "a wheel that's hemmed in still gets a tag that hides no number" {
   expect_agreement(Question(:hard, 583))

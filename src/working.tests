@@ -1,5 +1,6 @@
 import ./apprentice { Drive, Ratio, Reading }
 import ./browser { elements, words }
+import ./cases
 import ./fraction { Fraction }
 import ./key { key_sheet }
 import ./levels { Level }
@@ -41,7 +42,14 @@ test "a running machine's working ends at the answer" {
 }
 
 test "an apprentice can follow each line of the printed working" (level: Level, seed: u64) {
-  question = Question(level, seed)
+  expect_true_working(Question(level, seed))
+}
+
+test "an apprentice can follow each kind of working" {
+  expect_true_working(each(cases.all).question())
+}
+
+fn expect_true_working(question: Question) {
   (asked, key_page) = (question_sheet(question), key_sheet(question))
   reading = apprentice.study(asked)
   stops = follow_working(key_page, reading)
