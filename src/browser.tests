@@ -131,13 +131,25 @@ pub fn View.style(self, element: Element, property: Str) -> Text? {
   rules.sorted_by(rule => (rule.classes.size, rule.tag != "")).last()?.value
 }
 
+// The red, green and blue in an element's "fill" or "stroke".
+fn View.channels(self, element: Element, property: Str) -> (Int, Int, Int) {
+  hex = @style(element, property)?.strip_prefix("#") else panic("a part has no color")
+  rgb = Int(hex.parse_digits(16) else panic("a color isn't a number"))
+  if hex.size == 3 { return (rgb / 256 * 17, rgb / 16 % 16 * 17, rgb % 16 * 17) }
+  (rgb / 65536, rgb / 256 % 256, rgb % 256)
+}
+
+// How it would print in gray, from 0 for black to 255 for white.
+pub fn View.lightness(self, element: Element, property: Str) -> Int {
+  (red, green, blue) = @channels(element, property)
+  (30 * red + 59 * green + 11 * blue) / 100
+}
+
 pub type Color = red | orange | blue | other
 
-// What a person would call the color of an element's "fill" or "stroke".
+// What a person would call it.
 pub fn View.color(self, element: Element, property: Str) -> Color {
-  hex = @style(element, property)?.strip_prefix("#") else return :other
-  rgb = hex.parse_digits(16) else panic("a color isn't a number")
-  (red, green, blue) = (Int(rgb / 65536), Int(rgb / 256 % 256), Int(rgb % 256))
+  (red, green, blue) = @channels(element, property)
   if blue > red + 40 and blue > green > red { return :blue }
   if red <= blue + 40 { return :other }
 

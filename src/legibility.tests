@@ -2,6 +2,7 @@
 import vectors { Vec2 }
 import ./apprentice
 import ./browser { Element, Frame, View, elements }
+import ./cases
 import ./key { key_sheet }
 import ./levels { Level }
 import ./question { Question }
@@ -126,4 +127,27 @@ fn turns_back(curve: [Vec2<F64>], start: Vec2<F64>, end: Vec2<F64>, rejoin: Vec2
       and (points[1] - points[0]).dot(end - start) > 0
       and (points[points.size - 1] - rejoin).length() < 1
   })
+}
+
+test "words, belts and arrows stand out from what's behind them, even in gray" {
+  question = each(cases.all).question()
+  page = if each(false, true) { key_sheet(question) } else { question_sheet(question) }
+  view = View(page)
+  pale = ["panel", "gear", "pulley"].flat_map(class => elements(page, class))
+  for part in view.picture + view.rest {
+    if part.classes.has("letter") {
+      expect_contrast(view, part, "fill", elements(page, "hub"))
+    } else if part.classes.has("speed") {
+      expect_contrast(view, part, "fill", elements(page, "tag"))
+    } else if part.tag == "text" or part.classes.has("head") {
+      expect_contrast(view, part, "fill", pale)
+    } else if part.is_any(["gear", "pulley", "belt", "wrap", "rope", "bucket", "shaft"]) {
+      expect_contrast(view, part, "stroke", pale)
+    }
+  }
+}
+
+fn expect_contrast(view: View, part: Element, property: Str, grounds: [Element]) {
+  ink = view.lightness(part, property)
+  for ground in grounds { expect (ink - view.lightness(ground, "fill")).abs() >= 64 }
 }

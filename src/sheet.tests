@@ -42,6 +42,19 @@ test "the sheet asks about the axle that the bucket hangs from" (level: Level, s
   expect "ABCDEFGHJKLMNPQRSTUVWXYZ".starts_with(letters.join("")) and letters.last() == axle
 }
 
+test "the sheet states the rules that its answer depends on" {
+  notes = words(question_sheet(Question(:easy, 0)), "note").join(" ")
+  expect notes.contains(
+    each(
+      "A gear shows its number of teeth (T), and a pulley its diameter (Ø)",
+      "Gears that touch are meshed.",
+      "Everything on one lettered axle turns together.",
+      "Belts never slip.",
+      "0 if the machine is jammed.",
+    )
+  )
+}
+
 test "a jammed machine's sheet has the same words and colors as any other" {
   questions = List.filled_by(12, seed => Question(:easy, u64(seed)))
   expect Set.of(questions.map(question => question.outcome())).size == 3
