@@ -23,19 +23,27 @@ It exits with 1 if it can't write a file, and with 2 for a wrong command line.
 ## How far to trust it
 
 **Proved,** for every machine that gets an answer:
-- Two gears count as meshed exactly when their teeth come within 14 pixels of each other, before the picture is scaled to the page. Their ratio is that of their tooth counts.
+- Two gears count as meshed exactly when their teeth come within 14 pixels of each other, before the picture is scaled to the page. They turn opposite ways, in the ratio of their tooth counts.
+- Each belt reaches the answer with the sizes of its own two pulleys, and reverses the direction exactly when it's crossed.
 - If a machine is said to turn, its speeds suit the motor and every mesh and belt exactly, and no other speeds do.
 - If it's called jammed, no speeds would suit them all.
-- Given the way that the drum turns and the side that the rope hangs from, the bucket goes the way that side of the drum does.
+- The speed in the answer is the last axle's, and the bucket goes the way that the rope's side of that axle's drum does.
+- The question sheet is made from the machine, its level and its number alone, without the answer.
 
-**Checked on every run:**
-- The loop that's blamed for a jam is made of the machine's own connections, and demands two motions of one axle.
+The proofs stop at the machine's positions and sizes, and at the answer as a value. None says that a sheet's shapes or words show them truly, or that making a question ends without a crash.
+
+**Checked on every run.** It's proved that no question skips these checks:
+- The loop that's blamed for a jam is closed, is made of the machine's own connections, and with the way to it would jam the motor by itself. If it weren't, the command would stop with no sheet.
+- The speeds of a machine that turns, and those on the way round a jammed loop, are whole, or at `hard` no finer than quarters. In a machine that turns, they're between 4 and 600 rpm. A machine that fails is thrown away.
 - Meshed gears sit at the right distance with their teeth in step, and other wheels stand clearly apart. Belts, the rope and the bucket keep clear of each other and of other axles' wheels, and every size has room to be printed. A machine that fails is thrown away.
 
+The first two checks are proved to mean what's said here. The geometry in the third is only tested.
+
 **Only tested:**
-- That each belt gets the sizes and the crossing that are drawn, and that the sheets show what was worked out. A separate reader (src/apprentice.tests) answers each question from its SVG alone, and has to agree with the key's answer, arrows, speeds and outline.
-- That the drawn teeth match their labels and don't overlap, and that the key's tags hide no number.
+- That the sheets show the machine and what was worked out. A separate reader (src/apprentice.tests) answers each question from its SVG alone. It has to agree with the axle that's asked about, and with the key's answer, arrowheads, colors, speeds, outline and every line of its working.
+- That the drawn teeth match their labels and don't overlap, that nothing hides a wheel, a number or the bucket, that the ink shows, and that everything fits the page. The width of words is estimated, since the tests have no fonts.
 - That the three answers are about equally common, and that a question has none of the key's marks.
+- That each level has its axles, loops and kinds of jam, and that a number keeps making the same machine.
 - That the search for a machine ends, and the command line and its files.
 
 ## The code
