@@ -87,6 +87,7 @@ pub fn Machine.meshes(self) -> List<Link> {
   var links = List<Link>()
   for to in 0..@axles.size {
     for from in 0..to {
+      // The earlier gears keep all their meshes, and this one has those tried so far.
       invariant every done in 0..to { has_meshes(@axles, links, done, done) }
       invariant has_meshes(@axles, links, to, from)
 
