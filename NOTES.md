@@ -18,4 +18,4 @@
 - In a machine that turns, every axle makes between 4 and 600 turns a minute.
 - A level's limit on fractions covers every speed that its key prints, including the way round a jammed loop. Going round that loop the other way may still give finer fractions.
 - A loop whose directions agree but whose speeds don't is jammed, since belts never slip. A jammed machine's speed is 0.
-- `--out` and `--key` replace existing files, and may not name the same one. The key is saved first, so if the question then can't be written, the new key stays.
+- `--out` and `--key` replace existing files, and may not name the same one. Without `--out`, `--key` may not name the place that standard output goes. The key is saved first, so if the question then can't be written, the new key stays.

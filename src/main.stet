@@ -41,15 +41,19 @@ fn run(options: Options) {
   io.save_or_print(out, add => add(question_sheet(question)))
 }
 
+// A printed question has a file too, since standard output may be redirected.
 fn check_apart(out: Path?, key_path: Path) {
-  if out is some(path) and io.is_same_file(path, key_path) { fail SameFile {} }
+  if io.is_same_file(out else "/dev/stdout", key_path) { fail SameFile {} }
 }
 
 fn main() -> u8 {
   options = cli.read<Options>("wheel") catch e { return cli.report(e) }
   run(options) catch e {
     return match e {
-      SameFile(_) => cli.report(cli.invalid("wheel", "--out and --key name the same file"))
+      SameFile(_) => {
+        output: LogLine = if options.out is none { "standard output" } else { "--out" }
+        cli.report(cli.invalid("wheel", "{output} and --key name the same file"))
+      }
       io.Error(error) => io.report(1, "wheel: {error}")
     }
   }
