@@ -18,6 +18,10 @@ run() {
   cd "$(mktemp -d "$top/case.XXXXXX")"
   echo earlier > old
   ln old twin
+  ln -s old to-old
+  ln -s new to-new
+  ln -s "$PWD/to-new" to-link
+  ln -s . here
   before=$(snapshot)
   status=0
   eval "\"\$PROGRAM\" --seed 7 $command" 2> "$top/error" || status=$?
@@ -55,12 +59,12 @@ try_names() {
 top=$PWD
 failures=0
 
-try_names old ./old twin
-try_names new ./new
+try_names old ./old twin to-old here/old
+try_names new ./new to-new to-link here/new
 
 # Standard output is one more name for the file that it's redirected to.
 for out in '' '--out /dev/stdout' '--out old'; do
-  for key in old ./old twin /dev/stdout /dev/fd/1; do
+  for key in old ./old twin to-old /dev/stdout /dev/fd/1; do
     expect_refused "$out --key $key >> old"
   done
 done
