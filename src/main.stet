@@ -1,4 +1,5 @@
 import cli
+import file_details
 import io
 import ./key { key_sheet }
 import ./levels { Level }
@@ -33,7 +34,8 @@ fn run(options: Options) {
 
     // Two names for a new file can only be told to be the same once it exists.
     check_apart(out, key_path) catch SameFile(e) {
-      io.remove(key_path)
+      // If --key is a link, the key was saved where it leads, and the link is the user's.
+      io.remove(file_details.resolve_link(key_path))
       fail e
     }
   }
