@@ -36,9 +36,12 @@ test "nothing hides a number or a letter" (level: Level, seed: u64) {
   for page in sheets(level, seed) { expect_clear_writing(View(page)) }
 }
 
+fn cord_dots(view: View) -> List<Vec2<F64>> {
+  view.picture.filter(part => part.is_any(["belt", "wrap", "rope"])).flat_map(cord => cord.dots())
+}
+
 fn expect_clear_writing(view: View) {
-  cords =
-    view.picture.filter(part => part.is_any(["belt", "wrap", "rope"])).flat_map(cord => cord.dots())
+  cords = cord_dots(view)
   for at, text in view.picture {
     if text.tag != "text" { continue }
     frame = view.frame(text)
@@ -57,6 +60,19 @@ fn covers(view: View, part: Element, frame: Frame) -> Bool {
     "circle" => (frame.nearest(part.points[0]) - part.points[0]).length() < part.radius
     "polyline" => part.dots().any(dot => frame.nearest(dot) == dot)
     else => view.frame(part).overlaps(frame)
+  }
+}
+
+test "an arrow isn't squeezed between the runs of a crossed belt" {
+  expect_clear_arrows(View(key_sheet(Question(:easy, 1726))))
+}
+
+// Belts are as dark as arrows, so a head that's on one can hardly be told from a tail.
+fn expect_clear_arrows(view: View) {
+  cords = cord_dots(view)
+  for part in view.picture {
+    if not part.is_any(["head", "shaft"]) { continue }
+    expect part.dots().all(dot => cords.all(cord => (cord - dot).length() >= 5))
   }
 }
 
