@@ -63,6 +63,10 @@ fn covers(view: View, part: Element, frame: Frame) -> Bool {
   }
 }
 
+test "every arrow is clear of belts, the rope and tags" (level: Level, seed: u64) {
+  for page in sheets(level, seed) { expect_clear_arrows(View(page)) }
+}
+
 test "an arrow isn't squeezed between the runs of a crossed belt" {
   expect_clear_arrows(View(key_sheet(Question(:easy, 1726))))
 }
@@ -70,9 +74,11 @@ test "an arrow isn't squeezed between the runs of a crossed belt" {
 // Belts are as dark as arrows, so a head that's on one can hardly be told from a tail.
 fn expect_clear_arrows(view: View) {
   cords = cord_dots(view)
+  tags = view.picture.filter(part => part.classes.has("tag")).map(tag => view.frame(tag))
   for part in view.picture {
     if not part.is_any(["head", "shaft"]) { continue }
     expect part.dots().all(dot => cords.all(cord => (cord - dot).length() >= 5))
+    expect not tags.any(tag => part.dots().any(dot => tag.nearest(dot) == dot))
   }
 }
 
