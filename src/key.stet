@@ -5,7 +5,7 @@ import ./drawing { letter }
 import ./layout { outline }
 import ./machine { Machine, Seat }
 import ./question { Question }
-import ./shapes { Capsule, disc, pill, polar, vec }
+import ./shapes { Capsule, arc, disc, pill, polar, vec }
 import ./sheet { Page }
 import ./svg
 import ./train { Speed }
@@ -14,6 +14,9 @@ import ./working { Working, direction }
 
 const tag_height = 22.0
 const halo_width = 12.0
+
+// How far an arrow's line keeps from other marks, which leaves a gap beside its barbs.
+const arrow_room = 9.0
 
 // `shapes` are what the marks add to the machine's own outline.
 data Marked { picture: Html, shapes: List<Capsule>, legend: Text }
@@ -73,16 +76,23 @@ fn elbow_room(shape: Capsule, obstacles: [Capsule], enough: F64) -> F64 {
   room
 }
 
-// An arrow on a wheel's face, roughly opposite its label, and away from belts if it can be.
+// An arrow on a wheel's face. It's opposite the label, or as near to that as belts and rope allow.
 fn turn_arrow(machine: Machine, seat: Seat, speed: Speed) -> Html {
   face = layout.face(machine, seat)
-  crossing = layout.fitting_shapes(machine)
-  opposite = drawing.label_angle(machine, seat) + pi
-  angles = [0.0, 0.4, -0.4, 0.8, -0.8, 1.2, -1.2].map(turn => opposite + turn)
-  middle = angles.min_by(angle => -elbow_room(disc(face.at(angle), 0), crossing, 32))
-    else panic("there are angles")
-  sweep = min(28 / face.middle(), 1.1) * F64(speed.top.sign())
-  svg.curved_arrow("turn", disc(face.center, face.middle()), middle - sweep, middle + sweep, 11)
+  track = disc(face.center, face.middle())
+  sweep = min(28 / track.radius, 1.1) * F64(speed.top.sign())
+  label_angle = drawing.label_angle(machine, seat)
+  obstacles = layout.fitting_shapes(machine) + [layout.label_shape(face.at(label_angle))]
+
+  turns = List.filled_by(24, step => F64(step) * tau / 24)
+  best = turns.min_by(turn => {
+    dots = arc(track, label_angle + turn - sweep, label_angle + turn + sweep)
+    blocked = dots.count(dot => obstacles.any(shape => shape.gap(disc(dot, arrow_room)) < 0))
+    (blocked, (turn - pi).abs())
+  })
+
+  middle = label_angle + (best else panic("there are turns"))
+  svg.curved_arrow("turn", track, middle - sweep, middle + sweep, 11)
 }
 
 // Puts a tag on a wheel's rim, where it has the most room. In a crowd it covers teeth, and not
