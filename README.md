@@ -33,7 +33,7 @@ It exits with 1 if it can't write a file, and with 2 for a wrong command line.
 The proofs stop at the machine's positions and sizes, and at the answer as a value. None says that a sheet's shapes or words show them truly, or that making a question ends without a crash.
 
 **Checked on every run.** It's proved that no question skips these checks:
-- The loop that's blamed for a jam is closed, is made of the machine's own connections, and with the way to it would jam the motor by itself. If it weren't, the command would stop with no sheet.
+- The loop that's blamed for a jam is closed, is made of the machine's own connections, comes back to its first axle with a different motion, and with the way to it would jam the motor by itself. If it weren't, the command would stop with no sheet.
 - The speeds of a machine that turns, and those on the way round a jammed loop, are whole, or at `hard` no finer than quarters. In a machine that turns, they're between 4 and 600 rpm. A machine that fails is thrown away.
 - Meshed gears sit at the right distance with their teeth in step, and other wheels stand clearly apart. Belts, the rope and the bucket keep clear of each other and of other axles' wheels, and every size has room to be printed. A machine that fails is thrown away.
 

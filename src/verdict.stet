@@ -71,39 +71,44 @@ fn close_loop(out: [Link], bridge: Link, back: [Link]) -> Jam {
 pub fn Jam.is_contradiction(self, train: Train) -> Bool {
   claim if result { is_to_blame(self, train) }
 
-  (axle, speed) = walk(train, @lead_in) else return false
-  (axle_again, speed_again) = walk(train, @lead_in + @round) else return false
-  axle == axle_again and not speed.equals(speed_again)
+  speeds = @speeds(train.motor_speed())
+  links = @lead_in + @round
+  axle = walk(train, @lead_in, speeds) else return false
+  walk(train, links, speeds) == axle and not speeds[@lead_in.size].equals(speeds[links.size])
 }
 
-// Follows links from the motor to an axle and its speed. Returns none if they don't join up.
-fn walk(train: Train, links: [Link]) -> (Int, Speed)? {
-  claim if result is some((end, end_speed)) { leads_to(train, links, end, end_speed) }
+// Follows links from the motor to an axle. Returns none if they don't join up. `along` has the
+// speeds on the way.
+fn walk(train: Train, links: [Link], along: [Speed]) -> Int? {
+  proved require along.size > links.size and along[0] == train.motor_speed()
+  proved require every at, link in links { rims_agree(link, along[at], along[at + 1]) }
+  claim if result is some(end) { leads_to(train, links, end, along[links.size]) }
 
-  var axle = driver, speed = train.motor_speed()
+  var axle = driver
   for at, link in links {
-    invariant leads_to(train, links[..at], axle, speed)
+    invariant leads_to(train, links[..at], axle, along[at])
 
     if link.from != axle or not train.has_link(link) { return none }
-    next = link.carry(speed)
     prove every speeds: List<Speed> {
-      if suits(train, links[..at + 1], speeds) { is_same(speeds[link.to], next) }
+      if suits(train, links[..at + 1], speeds) { is_same(speeds[link.to], along[at + 1]) }
     } by {
-      carried_alike(link, speeds[link.from], speeds[link.to], speed, next)
+      carried_alike(link, speeds[link.from], speeds[link.to], along[at], along[at + 1])
     }
 
     axle = link.to
-    speed = next
   }
 
-  (axle, speed)
+  axle
 }
 
-// The loop is closed, and it and its lead-in would jam the motor even with every other link gone.
+// The loop comes back to its first axle with another motion, and it and its lead-in would jam the
+// motor even with every other link gone.
 pub spec fn is_to_blame(jam: Jam, train: Train) -> Bool {
   links = jam.lead_in + jam.round
+  along = jam.speeds(train.motor_speed())
   joins_up(train, links)
     and end_of(links) == end_of(jam.lead_in)
+    and not is_same(along[jam.lead_in.size], along[links.size])
     and every speeds: List<Speed> { not suits(train, links, speeds) }
 }
 
