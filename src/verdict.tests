@@ -76,7 +76,13 @@ test "matches a model that tries every walk" (tree: [Joint; 4], first: Joint?, l
 
   demanded = demands(links)
   match judge(Train { axle_count: 5, rpm: 7776, links }) {
-    :jammed(_) => expect demanded.any(speeds => speeds.size > 1)
+    :jammed(jam) => {
+      expect demanded.any(speeds => speeds.size > 1)
+
+      // A loop that doubled back would take in axles that only lead to the jam.
+      passed = (jam.lead_in + jam.round).map(link => link.from)
+      expect Set.of(passed).size == passed.size
+    }
     :turns(routes) => for axle, speeds in demanded {
       expect speeds.keys() == [routes[axle].speed.top] and routes[axle].speed.bottom == 1
     }
