@@ -18,7 +18,9 @@ Open the files in a browser to read or print them. Each sheet shows its number a
 | `medium`, the default | About 8 axles, one loop, and whole speeds. A jam may be a clash of speeds, and some gears may lead nowhere. |
 | `hard` | About 13 axles and two loops. Speeds may be halves, thirds or quarters. |
 
-It exits with 1 if it can't write a file, and with 2 for a wrong command line.
+Those are the speeds on the key. Going round a jammed loop by another way than the key's can give finer fractions.
+
+It exits with 1 if it can't write a file, and with 2 for a wrong command line, such as one that sends both sheets to the same file.
 
 ## How far to trust it
 
@@ -35,13 +37,14 @@ The proofs stop at the machine's positions and sizes, and at the answer as a val
 **Checked on every run.** It's proved that no question skips these checks:
 - The loop that's blamed for a jam is closed, is made of the machine's own connections, comes back to its first axle with a different motion, and with the way to it would jam the motor by itself. If it weren't, the command would stop with no sheet.
 - The speeds of a machine that turns, and those on the way round a jammed loop, are whole, or at `hard` no finer than quarters. In a machine that turns, they're between 4 and 600 rpm. A machine that fails is thrown away.
-- Meshed gears sit at the right distance with their teeth in step, and other wheels stand clearly apart. Belts, the rope and the bucket keep clear of each other and of other axles' wheels, and every size has room to be printed. A machine that fails is thrown away.
+- Meshed gears sit at the right distance with their teeth in step, and other wheels stand clearly apart. The straight runs of belts, the rope and the bucket keep clear of each other and of other axles' wheels, and every size has room to be printed. A machine that fails is thrown away.
 
 The first two checks are proved to mean what's said here. The geometry in the third is only tested.
 
 **Only tested:**
 - That the sheets show the machine and what was worked out. A separate reader (src/apprentice.tests) answers each question from its SVG alone. It has to agree with the axle that's asked about, and with the key's answer, arrowheads, colors, speeds, outline and every line of its working.
-- That the drawn teeth match their labels and don't overlap, that nothing hides a wheel, a number or the bucket, that the ink shows, and that everything fits the page. The width of words is estimated, since the tests have no fonts.
+- That the drawn teeth match their labels and don't overlap, that nothing hides a wheel, a number or the bucket, that arrows keep clear of belts, the rope and tags, that the ink shows, and that everything fits the page. The width of words is estimated, since the tests have no fonts.
+- That a blamed loop never doubles back, so it takes in no wheel that only leads to the jam.
 - That the three answers are about equally common, and that a question has none of the key's marks.
 - That each level has its axles, loops and kinds of jam, and that a number keeps making the same machine.
 - That the search for a machine ends, and the command line and its files.
