@@ -1,10 +1,7 @@
 # Notes
 
 ## Open questions
-- **May two gears share an axle?** Seen from the front, a gear that meshes with the smaller of the two would overlap the larger without meshing, and SPEC.md says that gears that appear to touch are meshed. So for now a shared axle carries a gear and a pulley, or two pulleys, and never two gears.
-- **Are any sheets in use that were printed before a jam's working kept to its level's speeds?** That fix gave a new machine to about 7% of medium numbers and 5% of hard ones, all of them jammed. A sheet shows no version, so a key that's made now for one of those would show another machine. For now, none are assumed to be in use.
-- **Should a level's limit on fractions hold both ways round a jammed loop?** For now it covers every speed that the key prints. An apprentice who goes the other way meets a finer fraction in about 18% of medium jams (such as 57) and 10% of hard ones (1205 gives sixteenths). One who knows the limit could take that as a sign of a jam. Ruling it out would give a new machine to at least 6% of medium numbers and 3% of hard ones, so it's best settled before sheets are printed.
-- **Should a failed run leave the old key alone?** For now the key is saved first, so if the question then can't be written, the command exits with 1 and the new key stays, perhaps beside an older question. Each sheet shows its number, which makes the old key again. The alternative is to replace both files or neither, which can't be done for a pipe.
+- **Are the spaces in `27 / 2` "extra spaces"?** For now, extra spaces and tabs may go around a line's parts, and not inside a fraction or a decimal, since a space is all that tells `13 1/2` from `131/2`. Such a line is refused by its number, so it never costs a mark.
 
 ## Rules that must always hold
 1. Gears that appear to touch count as meshed, and no others do.
@@ -12,12 +9,20 @@
 3. A machine is called jammed only when a loop demands two different motions of one wheel, and a machine with such a loop is never said to turn.
 4. The key answers the picture that I was given: if I read the picture correctly, I get the key's answer.
 5. I can read the picture: teeth fall into gaps, and nothing hides a wheel, a number or the bucket.
-6. The question doesn't give its answer away.
+6. A question or a paper gives no answer away, on its pages or in its source.
+7. A number keeps its machine, at each level.
+8. Each page of a paper has the very question that its number and level make alone, and the key's list, the full key and the marking all give that question's answer.
+9. A mark is given exactly when that part of my answer is right, with nothing rounded.
 
 ## Other rules
 - Axles are lettered from the motor, A, to the bucket, leaving out I and O.
 - Every machine has a mesh, a belt and a shared axle, and no mesh or belt joins two wheels of one size.
+- Two gears never share an axle. A shared axle carries a gear and a pulley, or two pulleys.
 - In a machine that turns, every axle makes between 4 and 600 turns a minute.
 - On a crowded key, a speed's tag may cover some teeth, or a short piece of a belt or the rope.
 - A loop whose directions agree but whose speeds don't is jammed, since belts never slip. A jammed machine's speed is 0.
 - `--out` and `--key` replace existing files, and may not name the same one. Without `--out`, `--key` may not name the place that standard output goes.
+- The key is saved first, and it stays if the question or the paper then can't be written.
+- Papers and their keys print upright. A full key that's too tall for its page is shrunk to fit.
+- In a file of answers, `40rpm`, leading zeros, `12 3/2` and a UTF-8 byte-order mark are accepted. `.5`, `5.`, `1,000`, `1.5/2` and `rpm` with no speed are malformed.
+- The two marks are separate even for an answer that contradicts itself: `rises 0` earns a jammed machine's mark for speed.
