@@ -32,7 +32,7 @@ pub fn key_sheet(question: Question) -> Text {
   page.skip(24)
   page.write("note", 0, marked.legend)
   write_working(edit page, working.explain(question))
-  page.finish()
+  page.finish().xml()
 }
 
 fn write_working(edit page: Page, steps: Working) {

@@ -1,21 +1,31 @@
 import cli
 import file_details
 import io
+import ./booklet { question_booklet }
 import ./key { key_sheet }
-import ./levels { Level }
+import ./paper { Difficulty, PageCount, Paper, has_enough_seeds, only_level }
 import ./question { Question }
 import ./sheet { question_sheet }
 
 // Makes a mechanical reasoning question about gears, belts and a bucket, as an SVG picture.
+// It can also make a whole paper of them, as HTML.
 data Options {
-  level: Level = :medium,  // how large and tricky the machine is
-  seed: u64?,              // the question's number, which is random if you leave it out
-  out: cli.File?,          // save the question here, and don't print it
-  key: cli.File?,          // save the answer key here
+  level: Difficulty = :medium,  // how large and tricky the machine is
+  seed: u64?,                   // the first question's number, which is random if you leave it out
+  paper: PageCount?,            // make a paper of N questions
+  out: cli.File?,               // save the question or the paper here, and don't print it
+  key: cli.File?,               // save the answer key here
 }
+  where level is not :mixed or paper is not none, "--level mixed needs --paper",
+    has_enough_seeds(seed else random_seeds, paper else 1),
+    "the paper's numbers would pass the largest --seed"
 
 Options is cli.Cli {
-  level as "-l --level", seed as "-s --seed N", out as "-o --out FILE", key as "-k --key FILE"
+  level as "-l --level",
+  seed as "-s --seed N",
+  paper as "--paper N",
+  out as "-o --out FILE",
+  key as "-k --key FILE"
 }
 
 // A random number has at most six digits, so that it's easy to copy from the sheet.
@@ -24,13 +34,23 @@ const random_seeds = 1_000_000
 data SameFile {}
 
 fn run(options: Options) {
-  question = Question(options.level, options.seed else u64(Random.below(random_seeds)))
+  seed = options.seed else u64(Random.below(random_seeds))
+  if options.paper is some(pages) {
+    practice = Paper(options.level, seed, pages)
+    io.save_or_print(options.out?.path(), add => add(question_booklet(practice)))
+  } else {
+    question = Question(only_level(options.level) else panic("only a paper is mixed"), seed)
+    deliver(options, question_sheet(question), () => key_sheet(question))
+  }
+}
+
+fn deliver(options: Options, questions: Str, make_key: fn() -> Text) {
   out = options.out?.path()
 
   // The key goes first, so that a failure never leaves a new question without its key.
   if options.key?.path() is some(key_path) {
     check_apart(out, key_path)
-    io.save_or_print(key_path, add => add(key_sheet(question)))
+    io.save_or_print(key_path, add => add(make_key()))
 
     // Two names for a new file can only be told to be the same once it exists.
     check_apart(out, key_path) catch SameFile(e) {
@@ -40,7 +60,7 @@ fn run(options: Options) {
     }
   }
 
-  io.save_or_print(out, add => add(question_sheet(question)))
+  io.save_or_print(out, add => add(questions))
 }
 
 // A printed question has a file too, since standard output may be redirected.

@@ -65,3 +65,32 @@ test "files are replaced, and the new key stays if the question can't be saved" 
     expect read_file("key.svg") == key_sheet(Question(:easy, 8))
   })
 }
+
+test "prints or saves a paper" with scenarios {
+  with_tool(() => {
+    expect run_command("--paper 1 --seed 18446744073709551615")
+      == CommandResult { stdout: question_booklet(Paper(:medium, 18446744073709551615, 1)) }
+    expect run_command("--paper 3 -s 7 -l mixed -o paper.html") == CommandResult {}
+    expect read_file("paper.html") == question_booklet(Paper(:mixed, 7, 3))
+  })
+}
+
+fn expect_error(arguments: Str, exit_code: Int, words: Str) {
+  ran = run_command(arguments)
+  expect ran.exit_code == exit_code and ran.stdout == ""
+  expect ran.stderr.contains(words)
+}
+
+test "refuses a paper that can't be made, and saves nothing" with scenarios {
+  (arguments, blamed) = each(
+    ("--paper 0", "--paper"),
+    ("--paper 51", "--paper"),
+    ("--paper 3 --seed 18446744073709551614", "--seed"),
+    ("--level mixed --seed 100", "--paper"),
+  )
+  with_tool(() => {
+    expect_error(arguments, 2, blamed)
+    expect_error("{arguments} -o paper.html -k key.html", 2, blamed)
+    expect read_file("paper.html") is none and read_file("key.html") is none
+  })
+}

@@ -42,7 +42,7 @@ pub fn Page.write(edit self, class: Str, indent: F64, words: Str) {
   @add(svg.text(class, vec(margin + indent, @y), words))
 }
 
-pub fn Page.finish(self) -> Text { svg.document(@title, vec(width, @y + margin), @content) }
+pub fn Page.finish(self) -> Html { svg.document(@title, vec(width, @y + margin), @content) }
 
 table choice(outcome: Outcome) -> Str {
   :rises  => "It rises."
@@ -50,7 +50,9 @@ table choice(outcome: Outcome) -> Str {
   :jammed => "Neither: the machine is jammed."
 }
 
-pub fn question_sheet(question: Question) -> Text {
+pub fn question_sheet(question: Question) -> Text { question_svg(question).xml() }
+
+pub fn question_svg(question: Question) -> Html {
   // This repeats the code on purpose, so that a later edit can't bring the verdict in.
   claim result == ask_about(question.machine, question.level, question.seed)
 
@@ -58,7 +60,7 @@ pub fn question_sheet(question: Question) -> Text {
 }
 
 // This can't give the answer away, since it isn't given the verdict and works out no speed.
-fn ask_about(machine: Machine, level: Level, seed: u64) -> Text {
+fn ask_about(machine: Machine, level: Level, seed: u64) -> Html {
   claim Link.carry never called
 
   picture = drawing.draw(machine, machine.axles.map(_ => "plain"))

@@ -55,14 +55,13 @@ pub fn moved(content: Html, offset: Vec, scale: F64) -> Html {
 
 const style: Html = embed "style.html"
 
-pub fn document(title: Str, extent: Vec, content: Html) -> Text {
+pub fn document(title: Str, extent: Vec, content: Html) -> Html {
   (width, height) = (extent.x.ceil(), extent.y.ceil())
-  page: Html = """
+  """
     <svg xmlns='http://www.w3.org/2000/svg' width='{width}' height='{height}' viewBox='0 0 {width} {height}'>
     <title>{title}</title>
     {style}<rect class='paper' width='100%' height='100%'/>
     {content}</svg>
 
     """
-  page.xml()
 }

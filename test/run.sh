@@ -11,3 +11,9 @@ cmp random-key.svg again-key.svg
 
 "$PROGRAM" --level hard --seed 18446744073709551615 > largest.svg
 grep -q '</svg>' largest.svg
+
+# The options on a random paper make that paper again.
+"$PROGRAM" --paper 50 --level mixed > random.html
+options=$(sed -n 's/.*Page 50 of 50.*<code>\(.*\)<\/code>.*/\1/p' random.html)
+"$PROGRAM" $options --out again.html
+cmp random.html again.html
