@@ -184,6 +184,15 @@ pub fn bucket_answer(sheet: Str, wheels: [Wheel], speeds: Map<Text, Ratio>) -> T
   "The bucket {verb}, and its axle, {hoist.axle}, turns at {speed.size()} rpm."
 }
 
+// What the apprentice writes down, such as "falls 27/2 rpm".
+pub fn short_answer(sheet: Str) -> Text {
+  reading = study(sheet)
+  speeds = reading.speeds else return "jammed"
+  hoist = read_hoist(sheet, reading.wheels)
+  speed = speeds.get(hoist.axle) else panic("nothing drives the bucket")
+  "{if hoist.rises(speed) { "rises" } else { "falls" }} {speed.size()} rpm"
+}
+
 // Whether any corner of one gear's teeth is inside the other gear.
 pub fn teeth_collide(a: Wheel, b: Wheel) -> Bool {
   a.teeth.any(corner => b.beyond_rim(corner) < 0 and is_inside(corner, b.teeth))

@@ -1,9 +1,10 @@
 // Binds a paper's sheets into one HTML document, which prints with a sheet on each page.
 import markup
+import ./key { key_svg }
 import ./paper { Paper }
 import ./sheet { question_svg }
 
-// A page's heading and sheet fit inside the margins of Letter, which is shorter than A4. The
+// Any sheet, or a list of 50 answers, fits below a heading on Letter, which is shorter than A4. The
 // sheets' own styles apply to the whole document, so these use no classes.
 const style: Html = embed "booklet.html"
 
@@ -19,6 +20,27 @@ fn bind_questions(remake: Str, sheets: [Html]) -> Text {
   pages =
     List.filled_by(sheets.size, at => page("Page {at + 1} of {sheets.size}", remake, sheets[at]))
   document("Practice paper", pages)
+}
+
+pub fn key_booklet(paper: Paper) -> Text {
+  var pages: List<Html> = [page("Answers", options(paper), answer_list(paper))]
+  for at, question in paper.questions {
+    heading = "Key to page {at + 1} of {paper.questions.size}"
+    pages.push(page(heading, options(paper), key_svg(question)))
+  }
+
+  document("Key to a practice paper", pages)
+}
+
+fn answer_list(paper: Paper) -> Html {
+  var rows = List<Html>()
+  for at, question in paper.questions {
+    rows.push(
+      "<tr><td>{at + 1}</td> <td>{question.seed}</td> <td>{question.level.name}</td> <td>{question.short_answer()}</td></tr>\n"
+    )
+  }
+
+  "<table>\n<tr><th>Page</th> <th>Number</th> <th>Level</th> <th>Answer</th></tr>\n{rows}</table>\n"
 }
 
 // The options that make this paper again.

@@ -1,3 +1,5 @@
+import ./apprentice
+import ./key { key_sheet }
 import ./levels { Level }
 import ./paper { Difficulty }
 import ./question { Question }
@@ -35,8 +37,38 @@ test "around its sheets, a paper's source is the same whatever the answers" (
   expect binding(difficulty, seed) == binding(difficulty, 100)
 }
 
-test "a paper needs no other file" {
-  source = question_booklet(Paper(:mixed, 100, 3))
+test "a paper and its key need no other file" {
+  paper = Paper(:mixed, 100, 3)
+  source = each(question_booklet(paper), key_booklet(paper))
   expect source.starts_with("<!doctype html>") and source.contains("<meta charset='utf-8'>")
   for link in ["href", "src", "url(", "@import", "<script"] { expect not source.contains(link) }
+}
+
+test "after the list, each full key is on its own page and names the page that it answers" {
+  expect pages(key_booklet(Paper(:mixed, 100, 5)))[1..] == List.filled_by(5, at => {
+    "<header><b>Key to page {at + 1} of 5</b> <code>--paper 5 --seed 100 --level mixed</code></header>\n"
+      + key_sheet(Question(five_mixed[at], u64(100 + at)))
+  })
+}
+
+// The cells of the key's first page, below the row of headings.
+fn listed(paper: Paper) -> List<List<Text>> {
+  parts(pages(key_booklet(paper))[0], "<tr>", "</tr>")[1..].map(row => parts(row, "<td>", "</td>"))
+}
+
+test "the key's first page lists each question's page, number, level and answer" {
+  expect listed(Paper(:hard, 100, 3)).map(row => row.join(" | ")) == [
+    "1 | 100 | hard | rises 120 rpm",
+    "2 | 101 | hard | falls 27/2 rpm",
+    "3 | 102 | hard | jammed",
+  ]
+}
+
+test "the list agrees with an apprentice who sees only the paper" (
+  difficulty: Difficulty,
+  seed: u32,
+) {
+  paper = Paper(difficulty, seed, 3)
+  expect listed(paper).map(row => row[3])
+    == pages(question_booklet(paper)).map(sheet => apprentice.short_answer(sheet))
 }

@@ -21,7 +21,9 @@ const arrow_room = 9.0
 // `shapes` are what the marks add to the machine's own outline.
 data Marked { picture: Html, shapes: List<Capsule>, legend: Text }
 
-pub fn key_sheet(question: Question) -> Text {
+pub fn key_sheet(question: Question) -> Text { key_svg(question).xml() }
+
+pub fn key_svg(question: Question) -> Html {
   marked = match question.verdict {
     :turns(routes) => mark_wheels(question.machine, routes.map(route => route.speed))
     :jammed(jam) => outline_loop(question.machine, jam)
@@ -32,7 +34,7 @@ pub fn key_sheet(question: Question) -> Text {
   page.skip(24)
   page.write("note", 0, marked.legend)
   write_working(edit page, working.explain(question))
-  page.finish().xml()
+  page.finish()
 }
 
 fn write_working(edit page: Page, steps: Working) {

@@ -1,7 +1,7 @@
 import cli
 import file_details
 import io
-import ./booklet { question_booklet }
+import ./booklet { key_booklet, question_booklet }
 import ./key { key_sheet }
 import ./paper { Difficulty, PageCount, Paper, has_enough_seeds, only_level }
 import ./question { Question }
@@ -37,7 +37,7 @@ fn run(options: Options) {
   seed = options.seed else u64(Random.below(random_seeds))
   if options.paper is some(pages) {
     practice = Paper(options.level, seed, pages)
-    io.save_or_print(options.out?.path(), add => add(question_booklet(practice)))
+    deliver(options, question_booklet(practice), () => key_booklet(practice))
   } else {
     question = Question(only_level(options.level) else panic("only a paper is mixed"), seed)
     deliver(options, question_sheet(question), () => key_sheet(question))

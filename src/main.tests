@@ -94,3 +94,22 @@ test "refuses a paper that can't be made, and saves nothing" with scenarios {
     expect read_file("paper.html") is none and read_file("key.html") is none
   })
 }
+
+test "a paper's key is saved by the same rules as a question's" with scenarios {
+  with_tool(() => {
+    expect_error("--paper 2 -s 7 -l easy -o paper.html -k ./paper.html", 2, "name the same file")
+    expect_error("--paper 2 -s 7 -l easy -o paper.html -k missing/key.html", 1, "missing/key.html")
+    expect read_file("paper.html") is none
+
+    expect run_command("--paper 2 -s 7 -l easy -o paper.html -k key.html") == CommandResult {}
+    expect read_file("paper.html") == question_booklet(Paper(:easy, 7, 2))
+    expect read_file("key.html") == key_booklet(Paper(:easy, 7, 2))
+
+    expect_error(
+      "--paper 2 -s 8 -l easy -o missing/paper.html -k key.html",
+      1,
+      "missing/paper.html",
+    )
+    expect read_file("key.html") == key_booklet(Paper(:easy, 8, 2))
+  })
+}

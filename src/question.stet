@@ -3,7 +3,7 @@ import random { Rng }
 import ./builder
 import ./flaws
 import ./levels { Level }
-import ./fraction { is_same }
+import ./fraction { Fraction, is_same }
 import ./machine { Machine, Side, can_run }
 import ./train { Route, Speed }
 import ./verdict { Verdict, is_to_blame, judge }
@@ -105,6 +105,26 @@ pub fn Question.outcome(self) -> Outcome {
 
   route = @bucket_route() else return :jammed
   bucket_motion(route.speed, @rope())
+}
+
+// How fast the bucket's axle turns, whichever way that is.
+pub fn Question.rpm(self) -> Fraction {
+  claim every speeds: List<Speed> {
+    if can_run(@machine, speeds) {
+      spec last = speeds[speeds.size - 1]
+      result.top * last.bottom == last.top.abs() * result.bottom
+    }
+  }
+
+  claim (result.top == 0) == (@outcome() is :jammed)
+
+  route = @bucket_route() else return Fraction.whole(0)
+  route.speed.abs()
+}
+
+// The answer as a key's list and the marking give it, such as "falls 27/2 rpm".
+pub fn Question.short_answer(self) -> Text {
+  if @outcome() is :jammed { "jammed" } else { "{@outcome().name} {@rpm()} rpm" }
 }
 
 fn bucket_motion(drum: Speed, rope: Side) -> Outcome {

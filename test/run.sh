@@ -12,8 +12,9 @@ cmp random-key.svg again-key.svg
 "$PROGRAM" --level hard --seed 18446744073709551615 > largest.svg
 grep -q '</svg>' largest.svg
 
-# The options on a random paper make that paper again.
-"$PROGRAM" --paper 50 --level mixed > random.html
+# The options on a random paper make that paper again, and its key.
+"$PROGRAM" --paper 50 --level mixed --key random-key.html > random.html
 options=$(sed -n 's/.*Page 50 of 50.*<code>\(.*\)<\/code>.*/\1/p' random.html)
-"$PROGRAM" $options --out again.html
+"$PROGRAM" $options --out again.html --key again-key.html
 cmp random.html again.html
+cmp random-key.html again-key.html
