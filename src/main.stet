@@ -1,8 +1,10 @@
 import cli
 import file_details
 import io
+import ./answers { BadLine }
 import ./booklet { key_booklet, question_booklet }
 import ./key { key_sheet }
+import ./marking
 import ./paper { Difficulty, PageCount, Paper, has_enough_seeds, only_level }
 import ./question { Question }
 import ./sheet { question_sheet }
@@ -11,21 +13,25 @@ import ./sheet { question_sheet }
 // It can also make a whole paper of them, as HTML.
 data Options {
   level: Difficulty = :medium,  // how large and tricky the machine is
-  seed: u64?,                   // the first question's number, which is random if you leave it out
-  paper: PageCount?,            // make a paper of N questions
-  out: cli.File?,               // save the question or the paper here, and don't print it
-  key: cli.File?,               // save the answer key here
+  seed: u64?,  // the first question's number, which is random if you leave it out
+  paper: PageCount?,  // make a paper of N questions
+  out: cli.File?,  // save the question or the paper here, and don't print it
+  key: cli.File?,  // save the answer key here
+  mark: cli.File?,  // mark the paper's answers in this file, with lines like: 2 falls 27/2
 }
   where level is not :mixed or paper is not none, "--level mixed needs --paper",
     has_enough_seeds(seed else random_seeds, paper else 1),
-    "the paper's numbers would pass the largest --seed"
+    "the paper's numbers would pass the largest --seed",
+    mark is none or (paper is not none and seed is not none), "--mark needs --paper and --seed",
+    mark is none or (out is none and key is none), "--mark can't go with --out or --key"
 
 Options is cli.Cli {
   level as "-l --level",
   seed as "-s --seed N",
   paper as "--paper N",
   out as "-o --out FILE",
-  key as "-k --key FILE"
+  key as "-k --key FILE",
+  mark as "--mark FILE"
 }
 
 // A random number has at most six digits, so that it's easy to copy from the sheet.
@@ -37,7 +43,12 @@ fn run(options: Options) {
   seed = options.seed else u64(Random.below(random_seeds))
   if options.paper is some(pages) {
     practice = Paper(options.level, seed, pages)
-    deliver(options, question_booklet(practice), () => key_booklet(practice))
+    if options.mark?.path() is some(path) {
+      // Bytes that aren't text make their own line malformed, so that it can be named.
+      io.write_stdout(marking.report(practice, io.read(path).utf8_lossy()))
+    } else {
+      deliver(options, question_booklet(practice), () => key_booklet(practice))
+    }
   } else {
     question = Question(only_level(options.level) else panic("only a paper is mixed"), seed)
     deliver(options, question_sheet(question), () => key_sheet(question))
@@ -76,6 +87,7 @@ fn main() -> u8 {
         output: LogLine = if options.out is none { "standard output" } else { "--out" }
         cli.report(cli.invalid("wheel", "{output} and --key name the same file"))
       }
+      BadLine(bad) => io.report(1, "wheel: line {bad.number}: {bad.problem.message}")
       io.Error(error) => io.report(1, "wheel: {error}")
     }
   }

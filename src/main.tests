@@ -113,3 +113,96 @@ test "a paper's key is saved by the same rules as a question's" with scenarios {
     expect read_file("key.html") == key_booklet(Paper(:easy, 8, 2))
   })
 }
+
+fn mark(options: Str, answers: [u8]) -> CommandResult {
+  write_file("answers.txt", answers)
+  run_command("{options} --mark answers.txt")
+}
+
+test "marks a paper, and gives the answer wherever a mark was lost" with scenarios {
+  with_tool(() => {
+    written = "1 rises 120\n2 rises 13 1/2\n3 falls 40\n"
+    stdout = """
+      1: 2 of 2
+      2: 1 of 2, answer: falls 27/2 rpm
+      3: 0 of 2, answer: jammed
+      Score: 3 of 6
+
+      """
+    expect mark("--paper 3 --seed 100 --level hard", written) == CommandResult { stdout }
+  })
+}
+
+test "marks a mixed paper from an untidy file" with scenarios {
+  with_tool(() => {
+    written =
+      "5 jammed 0\r\n\r\n  3\tFALLS  75.00 RPM\r\n1 Jammed\r\n4 rises 108/2 rpm\r\n2 jammed 12"
+    stdout = """
+      1: 2 of 2
+      2: 1 of 2, answer: jammed
+      3: 2 of 2
+      4: 2 of 2
+      5: 2 of 2
+      Score: 9 of 10
+
+      """
+    expect mark("--paper 5 --seed 100 --level mixed", written) == CommandResult { stdout }
+  })
+}
+
+test "a missing line, a missing speed and a rounded one earn nothing" with scenarios {
+  with_tool(() => {
+    written = "2 falls 41.666666666666666666666666666667\n3 falls\n4 falls 13 1/3\n"
+    stdout = """
+      1: 0 of 2, answer: rises 64 rpm
+      2: 1 of 2, answer: falls 125/3 rpm
+      3: 1 of 2, answer: falls 125 rpm
+      4: 2 of 2
+      Score: 4 of 8
+
+      """
+    expect mark("--paper 4 --seed 108 --level hard", written) == CommandResult { stdout }
+  })
+}
+
+test "marks an empty file, on the paper with the largest numbers" with scenarios {
+  with_tool(() => {
+    written = ""
+    stdout = """
+      1: 0 of 2, answer: falls 96 rpm
+      2: 0 of 2, answer: jammed
+      Score: 0 of 4
+
+      """
+    expect mark("--paper 2 --seed 18446744073709551614", written) == CommandResult { stdout }
+  })
+}
+
+test "a file that can't be marked gets only an error" with scenarios {
+  with_tool(() => {
+    options = "--paper 3 --seed 100 --level easy"
+    expect_error("{options} --mark missing.txt", 1, "missing.txt")
+    expect mark(options, "1 jammed\n\n1 rises 60\n2 falls 5/0\n") == CommandResult {
+      exit_code: 1,
+      stderr: "wheel: line 3: an earlier line answers the same page\n",
+    }
+
+    // This is 13½ in Windows-1252.
+    expect mark(options, concat(["1 jammed\n2 falls 13", [0xbd]])) == CommandResult {
+      exit_code: 1,
+      stderr: "wheel: line 2: expected a speed such as 40, 27/2, 13 1/2 or 13.5\n",
+    }
+  })
+}
+
+test "marking needs a paper and its seed, and saves nothing" with scenarios {
+  with_tool(() => {
+    write_file("answers.txt", "1 jammed\n")
+    expect_error("--paper 3 --mark answers.txt", 2, "--seed")
+    expect_error("--seed 3 --mark answers.txt", 2, "--paper")
+    for option in ["--out", "--key"] {
+      expect_error("--paper 3 --seed 3 --mark answers.txt {option} new", 2, option)
+      expect read_file("new") is none
+    }
+  })
+}

@@ -18,3 +18,13 @@ options=$(sed -n 's/.*Page 50 of 50.*<code>\(.*\)<\/code>.*/\1/p' random.html)
 "$PROGRAM" $options --out again.html --key again-key.html
 cmp random.html again.html
 cmp random-key.html again-key.html
+
+# The key's list earns full marks.
+sed -n 's/^<tr><td>\([0-9]*\)<.*<td>\(.*\)<\/td><\/tr>/\1 \2/p' random-key.html > answers.txt
+"$PROGRAM" $options --mark answers.txt > marks.txt
+grep -qx 'Score: 100 of 100' marks.txt
+
+# The last of a million digits counts.
+printf '1 rises 120.%01000000d\n2 falls 13.5%01000000d\n' 0 1 > long.txt
+"$PROGRAM" --paper 2 --seed 100 --level hard --mark long.txt > marks.txt
+printf '1: 2 of 2\n2: 1 of 2, answer: falls 27/2 rpm\nScore: 3 of 4\n' | cmp - marks.txt
