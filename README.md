@@ -2,7 +2,7 @@
 
 Makes practice questions for a mechanical aptitude test, as SVG. A motor drives meshing gears, shared axles and open or crossed belts, and a bucket hangs from the last axle. Does the bucket rise, and how fast does its axle turn? About one machine in three is secretly jammed.
 
-The key marks every wheel's direction and speed, or outlines the loop that jams, and shows the working step by step.
+The key marks every wheel's direction and speed, or outlines the loop that jams, and shows the working step by step. It also makes whole papers to print, and marks your answers to them.
 
 ## Running it
 
@@ -20,7 +20,29 @@ Open the files in a browser to read or print them. Each sheet shows its number a
 
 Those are the speeds on the key. Going round a jammed loop by another way than the key's can give finer fractions.
 
-It exits with 1 if it can't write a file, and with 2 for a wrong command line, such as one that sends both sheets to the same file.
+It exits with 1 if it can't read or write a file, and with 2 for a wrong command line, such as one that sends both sheets to the same file.
+
+## Sitting a paper
+
+    tmp/wheel --paper 20 --level mixed --out paper.html --key key.html
+
+A paper has 1 to 50 questions, whose numbers count up from `--seed`. Print it from a browser, on A4 or Letter. Each page has one question, and the options that make the paper again. The key lists all the answers on its first page, and then has a page for each question's full key.
+
+`--level mixed` is only for papers. It runs easy, medium and then hard, in equal shares, with any extras going to the easier levels.
+
+To have a paper marked, write a line for each page that you answered, in any order. It has the page's number, then `rises`, `falls` or `jammed`, and then perhaps a speed such as `40`, `27/2`, `13 1/2` or `13.5`, with or without `rpm`.
+
+    $ cat answers.txt
+    1 rises 120
+    2 rises 13 1/2
+    3 falls 40
+    $ tmp/wheel --paper 3 --seed 100 --level hard --mark answers.txt
+    1: 2 of 2
+    2: 1 of 2, answer: falls 27/2 rpm
+    3: 0 of 2, answer: jammed
+    Score: 3 of 6
+
+One mark is for the word, and one for the exact speed, so no decimal is right for 125/3. `jammed` by itself means a speed of 0. If a line is malformed, divides by zero, repeats a page or names one outside the paper, the command names the first such line, marks nothing and exits with 1.
 
 ## How far to trust it
 
@@ -31,6 +53,12 @@ It exits with 1 if it can't write a file, and with 2 for a wrong command line, s
 - If it's called jammed, no speeds would suit them all.
 - The speed in the answer is the last axle's, and the bucket goes the way that the rope's side of that axle's drum does.
 - The question sheet is made from the machine, its level and its number alone, without the answer.
+
+**Proved,** for every paper:
+- Its questions are the ones that their numbers and levels make alone. The numbers count up by one, and the levels are as described above.
+- Its document is made from its options and its question sheets alone, without the answers.
+- Once a line has been read, it earns one mark exactly when its word is right, and one exactly when its speed equals the last axle's, or 0 in a jam. With no speed, only a right `jammed` earns the second. A page with no answer earns nothing.
+- Once a speed has been split into a whole number and a fraction, every digit counts, however many there are, and a division by zero is refused. Splitting it is only tested.
 
 The proofs stop at the machine's positions and sizes, and at the answer as a value. None says that a sheet's shapes or words show them truly, or that making a question ends without a crash.
 
@@ -46,9 +74,14 @@ The first two checks are proved to mean what's said here. The geometry in the th
 - That the drawn teeth match their labels and don't overlap, that nothing hides a wheel, a number or the bucket, that arrows keep clear of belts, the rope and tags, that the ink shows, and that everything fits the page. The width of words is estimated, since the tests have no fonts.
 - That a blamed loop never doubles back, so it takes in no wheel that only leads to the jam.
 - That the three answers are about equally common, and that a question has none of the key's marks.
-- That each level has its axles, loops and kinds of jam, and that a number keeps making the same machine.
+- That each level has its axles, loops and kinds of jam, and that a number keeps making the same machine. 600 questions and their keys are pinned byte for byte.
+- That a paper's pages hold the single sheets unchanged, under the right headings, and that the key's list and the marking agree with the separate reader.
+- That a paper and its key print on the right number of pages, on A4 and Letter. Only Chromium is tried, and the test is skipped without it.
+- Reading a file of answers, matching its lines to pages, and adding up and printing the marks.
 - That the search for a machine ends, and the command line and its files.
 
 ## The code
 
 `levels` plans a machine, `stages` proposes its parts, and `builder` keeps those in which `flaws` finds nothing wrong. `machine` turns positions into connections, `train` carries motion through them, and `verdict` finds any jam. `sheet` and `key` make the two pages, with `drawing` and `working`.
+
+`paper` chooses a paper's questions, and `booklet` binds their sheets as HTML. `answers` reads an apprentice's file, and `marking` scores it.
