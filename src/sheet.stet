@@ -50,7 +50,11 @@ table choice(outcome: Outcome) -> Str {
   :jammed => "Neither: the machine is jammed."
 }
 
-pub fn question_sheet(question: Question) -> Text { question_svg(question).xml() }
+pub fn question_sheet(question: Question) -> Text {
+  claim result == ask_about(question.machine, question.level, question.seed).xml()
+
+  question_svg(question).xml()
+}
 
 pub fn question_svg(question: Question) -> Html {
   // This repeats the code on purpose, so that a later edit can't bring the verdict in.
