@@ -2,6 +2,7 @@
 
 ## Open questions
 - **Are the spaces in `27 / 2` "extra spaces"?** For now, extra spaces and tabs may go around a line's parts, and not inside a fraction or a decimal, since a space is all that tells `13 1/2` from `131/2`. Such a line is refused by its number, so it never costs a mark.
+- **Is the print on a `hard` page large enough?** Across an upright A4 page, its tooth counts and pulley sizes are about 5 points high. Turning the page sideways would enlarge the wide machines, but a tall question could then no longer span its page's width. So for now, papers print upright.
 
 ## Rules that must always hold
 1. Gears that appear to touch count as meshed, and no others do.
