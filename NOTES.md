@@ -1,8 +1,7 @@
 # Notes
 
 ## Open questions
-- **Are the spaces in `27 / 2` "extra spaces"?** For now, extra spaces and tabs may go around a line's parts, and not inside a fraction or a decimal, since a space is all that tells `13 1/2` from `131/2`. Such a line is refused by its number, so it never costs a mark.
-- **Is the print on a `hard` page large enough?** Across an upright A4 page, its tooth counts and pulley sizes are about 5 points high. Turning the page sideways would enlarge the wide machines, but a tall question could then no longer span its page's width. So for now, papers print upright.
+- **How should `--decimal` write a third?** No decimal equals 125/3. Printing `41.67` would break rules 2 and 4, and by rule 9 the key's own answer would then lose a mark. So for now, a speed that two places can't give exactly stays a fraction. About 4 `hard` keys in 10 have one, and in 1 in 13 it's the answer. A key could show both, as in `125/3 (about 41.67)`, though that's long for a tag.
 
 ## Rules that must always hold
 1. Gears that appear to touch count as meshed, and no others do.
@@ -14,6 +13,7 @@
 7. A number keeps its machine, at each level.
 8. Each page of a paper has the very question that its number and level make alone, and the key's list, the full key and the marking all give that question's answer.
 9. A mark is given exactly when that part of my answer is right, with nothing rounded.
+10. `--decimal` changes no question or paper, not even the options that its pages show, and no mark or score.
 
 ## Other rules
 - Axles are lettered from the motor, A, to the bucket, leaving out I and O.
@@ -25,5 +25,8 @@
 - `--out` and `--key` replace existing files, and may not name the same one. Without `--out`, `--key` may not name the place that standard output goes.
 - The key is saved first, and it stays if the question or the paper then can't be written.
 - Papers and their keys print upright. A full key that's too tall for its page is shrunk to fit.
+- `--decimal` writes the worked-out speeds of a key or a marking with at most two places and no trailing zeros, wherever that's exact. Ratios of sizes stay as they are. It needs `--key` or `--mark`.
+- The options on a paper's key are those on the paper, so they leave out `--decimal` too.
+- In a file of answers, extra spaces and tabs may go around a line's parts, and not inside a fraction or a decimal, so `27 / 2` is malformed.
 - In a file of answers, `40rpm`, leading zeros, `12 3/2` and a UTF-8 byte-order mark are accepted. `.5`, `5.`, `1,000`, `1.5/2` and `rpm` with no speed are malformed.
 - The two marks are separate even for an answer that contradicts itself: `rises 0` earns a jammed machine's mark for speed.

@@ -28,6 +28,8 @@ It exits with 1 if it can't read or write a file, and with 2 for a wrong command
 
 A paper has 1 to 50 questions, whose numbers count up from `--seed`. Print it from a browser, on A4 or Letter. Each page has one question, and the options that make the paper again. The key lists all the answers on its first page, and then has a page for each question's full key.
 
+Papers print upright, so the print on a `hard` page is small: on A4, its tooth counts and pulley sizes are usually in type of about 5 points (1.8 mm), and can be as small as 4.6.
+
 `--level mixed` is only for papers. It runs easy, medium and then hard, in equal shares, with any extras going to the easier levels.
 
 To have a paper marked, write a line for each page that you answered, in any order. It has the page's number, then `rises`, `falls` or `jammed`, and then perhaps a speed such as `40`, `27/2`, `13 1/2` or `13.5`, with or without `rpm`.
