@@ -36,7 +36,7 @@ fn answer_list(paper: Paper) -> Html {
   var rows = List<Html>()
   for at, question in paper.questions {
     rows.push(
-      "<tr><td>{at + 1}</td> <td>{question.seed}</td> <td>{question.level.name}</td> <td>{question.short_answer()}</td></tr>\n"
+      "<tr><td>{at + 1}</td> <td>{question.seed}</td> <td>{question.level.name}</td> <td>{question.short_answer(:fractions)}</td></tr>\n"
     )
   }
 

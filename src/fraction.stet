@@ -36,6 +36,30 @@ pub Fraction is Shown {
   }
 }
 
+pub type Notation = fractions | decimals
+type TwoPlaces = Decimal(2)
+
+// A number such as 125/3 stays a fraction in either notation. If it were rounded, a key would give
+// an answer that the marking calls wrong.
+pub fn Fraction.written(self, notation: Notation) -> Text {
+  if notation is :decimals and @exact_decimal() is some(number) {
+    return number.text().without_trailing_zeros()
+  }
+
+  "{self}"
+}
+
+fn Fraction.exact_decimal(self) -> TwoPlaces? {
+  // Nothing is rounded, and there's a decimal whenever two places are enough.
+  claim if result is some(number) { number.units * @bottom == 100 * @top }
+  claim every hundredths: Int {
+    if hundredths * @bottom == 100 * @top { result is not none }
+  }
+
+  if 100 * @top % @bottom != 0 { return none }
+  TwoPlaces.units(100 * @top / @bottom)
+}
+
 expect "{Fraction.whole(60).scaled(12, 32)}" == "45/2"
 expect "{Fraction.whole(60).scaled(-20, 30)}" == "-40"
 expect "{Fraction.whole(0).scaled(7, 9)}" == "0"

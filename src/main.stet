@@ -3,6 +3,7 @@ import file_details
 import io
 import ./answers { BadLine }
 import ./booklet { key_booklet, question_booklet }
+import ./fraction { Notation }
 import ./key { key_sheet }
 import ./marking
 import ./paper { Difficulty, PageCount, Paper, has_enough_seeds, only_level }
@@ -18,12 +19,14 @@ data Options {
   out: cli.File?,  // save the question or the paper here, and don't print it
   key: cli.File?,  // save the answer key here
   mark: cli.File?,  // mark the paper's answers in this file, with lines like: 2 falls 27/2
+  decimal: Bool,  // write speeds as decimals, such as 13.5, though thirds stay fractions
 }
   where level is not :mixed or paper is not none, "--level mixed needs --paper",
     has_enough_seeds(seed else random_seeds, paper else 1),
     "the paper's numbers would pass the largest --seed",
     mark is none or (paper is not none and seed is not none), "--mark needs --paper and --seed",
-    mark is none or (out is none and key is none), "--mark can't go with --out or --key"
+    mark is none or (out is none and key is none), "--mark can't go with --out or --key",
+    not decimal or mark is not none, "--decimal needs --mark"
 
 Options is cli.Cli {
   level as "-l --level",
@@ -41,11 +44,12 @@ data SameFile {}
 
 fn run(options: Options) {
   seed = options.seed else u64(Random.below(random_seeds))
+  notation: Notation = if options.decimal { :decimals } else { :fractions }
   if options.paper is some(pages) {
     practice = Paper(options.level, seed, pages)
     if options.mark?.path() is some(path) {
       // Bytes that aren't text make their own line malformed, so that it can be named.
-      io.write_stdout(marking.report(practice, io.read(path).utf8_lossy()))
+      io.write_stdout(marking.report(practice, io.read(path).utf8_lossy(), notation))
     } else {
       deliver(options, question_booklet(practice), () => key_booklet(practice))
     }

@@ -206,3 +206,31 @@ test "marking needs a paper and its seed, and saves nothing" with scenarios {
     }
   })
 }
+
+test "marking gives its answers as decimals, and still rounds nothing" with scenarios {
+  (options, written, stdout) = each(
+    (
+      "--paper 3 --seed 100 --level hard",
+      "1 rises 120\n2 rises 13 1/2\n3 falls 40\n",
+      "1: 2 of 2\n2: 1 of 2, answer: falls 13.5 rpm\n3: 0 of 2, answer: jammed\nScore: 3 of 6\n",
+    ),
+    (
+      "--paper 2 --seed 130 --level hard",
+      "1 falls 93.751\n2 rises 135/2\n",
+      "1: 1 of 2, answer: falls 93.75 rpm\n2: 2 of 2\nScore: 3 of 4\n",
+    ),
+    (
+      "--paper 3 --seed 102 --level medium",
+      "",
+      "1: 0 of 2, answer: falls 75 rpm\n2: 0 of 2, answer: rises 54 rpm\n3: 0 of 2, answer: rises 50 rpm\nScore: 0 of 6\n",
+    ),
+    (
+      "--paper 1 --seed 109 --level hard",
+      "1 falls 41.67\n",
+      "1: 1 of 2, answer: falls 125/3 rpm\nScore: 1 of 2\n",
+    ),
+  )
+  with_tool(() => {
+    expect mark("{options} --decimal", written) == CommandResult { stdout }
+  })
+}

@@ -1,5 +1,6 @@
 // Marks a paper. Each page has a mark for its word, and another for its speed.
 import ./answers { Answer, read_answers }
+import ./fraction { Notation }
 import ./machine { can_run }
 import ./paper { Paper }
 import ./question { Question }
@@ -39,13 +40,13 @@ fn marks(question: Question, given: Answer?) -> Int {
   Int(answer.outcome == question.outcome()) + Int(has_speed)
 }
 
-pub fn report(paper: Paper, written: Str) -> Text {
+pub fn report(paper: Paper, written: Str, notation: Notation) -> Text {
   given = read_answers(written, paper.questions.size)
   var lines = "", score = 0
   for at, question in paper.questions {
     earned = marks(question, given[at])
     score += earned
-    correction = if earned < 2 { ", answer: {question.short_answer()}" } else { "" }
+    correction = if earned < 2 { ", answer: {question.short_answer(notation)}" } else { "" }
     lines.add("{at + 1}: {earned} of 2{correction}\n")
   }
 

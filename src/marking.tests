@@ -26,6 +26,7 @@ test hard_marks {
 test "an apprentice who reads every picture correctly has full marks" (
   difficulty: Difficulty,
   seed: u32,
+  notation: Notation,
 ) {
   paper = Paper(difficulty, seed, 3)
   var written = ""
@@ -33,5 +34,11 @@ test "an apprentice who reads every picture correctly has full marks" (
     written.add("{at + 1} {apprentice.short_answer(question_sheet(question))}\n")
   }
 
-  expect report(paper, written) == "1: 2 of 2\n2: 2 of 2\n3: 2 of 2\nScore: 6 of 6\n"
+  expect report(paper, written, notation) == "1: 2 of 2\n2: 2 of 2\n3: 2 of 2\nScore: 6 of 6\n"
+}
+
+// These have a whole speed, a half, a jam, a third and a quarter.
+test "the answer that's printed earns full marks, in either notation" {
+  seed: u64 = each(100, 101, 102, 109, 130)
+  expect hard_marks(seed, Question(:hard, seed).short_answer(each(Notation.all))) == 2
 }

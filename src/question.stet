@@ -3,7 +3,7 @@ import random { Rng }
 import ./builder
 import ./flaws
 import ./levels { Level }
-import ./fraction { Fraction, is_same }
+import ./fraction { Fraction, Notation, is_same }
 import ./machine { Machine, Side, can_run }
 import ./train { Route, Speed }
 import ./verdict { Verdict, is_to_blame, judge }
@@ -123,8 +123,8 @@ pub fn Question.rpm(self) -> Fraction {
 }
 
 // The answer as a key's list and the marking give it, such as "falls 27/2 rpm".
-pub fn Question.short_answer(self) -> Text {
-  if @outcome() is :jammed { "jammed" } else { "{@outcome().name} {@rpm()} rpm" }
+pub fn Question.short_answer(self, notation: Notation) -> Text {
+  if @outcome() is :jammed { "jammed" } else { "{@outcome().name} {@rpm().written(notation)} rpm" }
 }
 
 fn bucket_motion(drum: Speed, rope: Side) -> Outcome {
