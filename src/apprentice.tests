@@ -84,6 +84,13 @@ pub fn Ratio.times(self, other: Ratio) -> Ratio {
 
 pub fn Ratio.size(self) -> Text { "{@top.abs()}/{@bottom}".trim_suffix("/1") }
 
+// How a speed is written. No key has one that's finer than quarters, and no decimal is a third.
+pub fn Ratio.figure(self, in_decimals: Bool) -> Text {
+  if not in_decimals or 4 % @bottom != 0 { return @size() }
+  quarters = @top.abs() * 4 / @bottom
+  "{quarters / 4}{["", ".25", ".5", ".75"][quarters % 4]}"
+}
+
 // `ratio` has the two printed sizes, and `runs` is empty unless it's a belt.
 pub data Drive { from: Text, to: Text, ratio: Ratio, runs: List<Element> }
 
@@ -177,20 +184,25 @@ pub fn read_hoist(sheet: Str, wheels: [Wheel]) -> Hoist {
 // A clock's hand goes up as it passes nine.
 pub fn Hoist.rises(self, speed: Ratio) -> Bool { @hangs_left == (speed.top > 0) }
 
-pub fn bucket_answer(sheet: Str, wheels: [Wheel], speeds: Map<Text, Ratio>) -> Text {
+pub fn bucket_answer(
+  sheet: Str,
+  wheels: [Wheel],
+  speeds: Map<Text, Ratio>,
+  in_decimals: Bool,
+) -> Text {
   hoist = read_hoist(sheet, wheels)
   speed = speeds.get(hoist.axle) else panic("nothing drives the bucket")
   verb = if hoist.rises(speed) { "rises" } else { "falls" }
-  "The bucket {verb}, and its axle, {hoist.axle}, turns at {speed.size()} rpm."
+  "The bucket {verb}, and its axle, {hoist.axle}, turns at {speed.figure(in_decimals)} rpm."
 }
 
 // What the apprentice writes down, such as "falls 27/2 rpm".
-pub fn short_answer(sheet: Str) -> Text {
+pub fn short_answer(sheet: Str, in_decimals: Bool) -> Text {
   reading = study(sheet)
   speeds = reading.speeds else return "jammed"
   hoist = read_hoist(sheet, reading.wheels)
   speed = speeds.get(hoist.axle) else panic("nothing drives the bucket")
-  "{if hoist.rises(speed) { "rises" } else { "falls" }} {speed.size()} rpm"
+  "{if hoist.rises(speed) { "rises" } else { "falls" }} {speed.figure(in_decimals)} rpm"
 }
 
 // Whether any corner of one gear's teeth is inside the other gear.

@@ -1,5 +1,6 @@
 // Binds a paper's sheets into one HTML document, which prints with a sheet on each page.
 import markup
+import ./fraction { Notation }
 import ./key { key_svg }
 import ./paper { Paper }
 import ./sheet { question_svg }
@@ -22,21 +23,21 @@ fn bind_questions(remake: Str, sheets: [Html]) -> Text {
   document("Practice paper", pages)
 }
 
-pub fn key_booklet(paper: Paper) -> Text {
-  var pages: List<Html> = [page("Answers", options(paper), answer_list(paper))]
+pub fn key_booklet(paper: Paper, notation: Notation) -> Text {
+  var pages: List<Html> = [page("Answers", options(paper), answer_list(paper, notation))]
   for at, question in paper.questions {
     heading = "Key to page {at + 1} of {paper.questions.size}"
-    pages.push(page(heading, options(paper), key_svg(question)))
+    pages.push(page(heading, options(paper), key_svg(question, notation)))
   }
 
   document("Key to a practice paper", pages)
 }
 
-fn answer_list(paper: Paper) -> Html {
+fn answer_list(paper: Paper, notation: Notation) -> Html {
   var rows = List<Html>()
   for at, question in paper.questions {
     rows.push(
-      "<tr><td>{at + 1}</td> <td>{question.seed}</td> <td>{question.level.name}</td> <td>{question.short_answer(:fractions)}</td></tr>\n"
+      "<tr><td>{at + 1}</td> <td>{question.seed}</td> <td>{question.level.name}</td> <td>{question.short_answer(notation)}</td></tr>\n"
     )
   }
 

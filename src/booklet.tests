@@ -39,25 +39,27 @@ test "around its sheets, a paper's source is the same whatever the answers" (
 
 test "a paper and its key need no other file" {
   paper = Paper(:mixed, 100, 3)
-  source = each(question_booklet(paper), key_booklet(paper))
+  source = each(question_booklet(paper), key_booklet(paper, :fractions))
   expect source.starts_with("<!doctype html>") and source.contains("<meta charset='utf-8'>")
   for link in ["href", "src", "url(", "@import", "<script"] { expect not source.contains(link) }
 }
 
 test "after the list, each full key is on its own page and names the page that it answers" {
-  expect pages(key_booklet(Paper(:mixed, 100, 5)))[1..] == List.filled_by(5, at => {
+  notation = each(Notation.all)
+  expect pages(key_booklet(Paper(:mixed, 100, 5), notation))[1..] == List.filled_by(5, at => {
     "<header><b>Key to page {at + 1} of 5</b> <code>--paper 5 --seed 100 --level mixed</code></header>\n"
-      + key_sheet(Question(five_mixed[at], u64(100 + at)))
+      + key_sheet(Question(five_mixed[at], u64(100 + at)), notation)
   })
 }
 
 // The cells of the key's first page, below the row of headings.
-fn listed(paper: Paper) -> List<List<Text>> {
-  parts(pages(key_booklet(paper))[0], "<tr>", "</tr>")[1..].map(row => parts(row, "<td>", "</td>"))
+fn listed(paper: Paper, notation: Notation) -> List<List<Text>> {
+  parts(pages(key_booklet(paper, notation))[0], "<tr>", "</tr>")[1..]
+    .map(row => parts(row, "<td>", "</td>"))
 }
 
 test "the key's first page lists each question's page, number, level and answer" {
-  expect listed(Paper(:hard, 100, 3)).map(row => row.join(" | ")) == [
+  expect listed(Paper(:hard, 100, 3), :fractions).map(row => row.join(" | ")) == [
     "1 | 100 | hard | rises 120 rpm",
     "2 | 101 | hard | falls 27/2 rpm",
     "3 | 102 | hard | jammed",
@@ -69,6 +71,9 @@ test "the list agrees with an apprentice who sees only the paper" (
   seed: u32,
 ) {
   paper = Paper(difficulty, seed, 3)
-  expect listed(paper).map(row => row[3])
-    == pages(question_booklet(paper)).map(sheet => apprentice.short_answer(sheet))
+  sheets = pages(question_booklet(paper))
+  for notation in Notation.all {
+    expect listed(paper, notation).map(row => row[3])
+      == sheets.map(sheet => apprentice.short_answer(sheet, notation is :decimals))
+  }
 }

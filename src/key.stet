@@ -2,6 +2,7 @@
 import markup
 import math { pi, tau }
 import ./drawing { letter }
+import ./fraction { Notation }
 import ./layout { outline }
 import ./machine { Machine, Seat }
 import ./question { Question }
@@ -21,11 +22,13 @@ const arrow_room = 9.0
 // `shapes` are what the marks add to the machine's own outline.
 data Marked { picture: Html, shapes: List<Capsule>, legend: Text }
 
-pub fn key_sheet(question: Question) -> Text { key_svg(question).xml() }
+pub fn key_sheet(question: Question, notation: Notation) -> Text {
+  key_svg(question, notation).xml()
+}
 
-pub fn key_svg(question: Question) -> Html {
+pub fn key_svg(question: Question, notation: Notation) -> Html {
   marked = match question.verdict {
-    :turns(routes) => mark_wheels(question.machine, routes.map(route => route.speed))
+    :turns(routes) => mark_wheels(question.machine, routes.map(route => route.speed), notation)
     :jammed(jam) => outline_loop(question.machine, jam)
   }
 
@@ -33,7 +36,7 @@ pub fn key_svg(question: Question) -> Html {
   var page = Page("Key to question {question.seed} · {question.level.name}", marked.picture, bounds)
   page.skip(24)
   page.write("note", 0, marked.legend)
-  write_working(edit page, working.explain(question))
+  write_working(edit page, working.explain(question, notation))
   page.finish()
 }
 
@@ -53,13 +56,13 @@ fn write_working(edit page: Page, steps: Working) {
   page.write("conclusion", 0, steps.conclusion)
 }
 
-fn mark_wheels(machine: Machine, speeds: [Speed]) -> Marked {
+fn mark_wheels(machine: Machine, speeds: [Speed], notation: Notation) -> Marked {
   var picture = drawing.draw(machine, speeds.map(speed => "{direction(speed)}"))
   for seat in machine.seats() { picture.add(turn_arrow(machine, seat, speeds[seat.axle])) }
 
   var tags = List<Capsule>()
   for axle, speed in speeds {
-    words = "{letter(axle)}: {speed.abs()}"
+    words = "{letter(axle)}: {speed.abs().written(notation)}"
     tag = place_tag(machine, axle, 16 + 8 * F64(words.size), tags)
     frame = shapes.bounds([tag])
     picture.add(svg.box("tag {direction(speed)}", frame.low, frame.extent(), tag.radius))

@@ -5,17 +5,25 @@ import ./levels { Level }
 import ./sheet { question_sheet }
 
 test "the key agrees with an apprentice who sees only the question" (level: Level, seed: u64) {
-  expect_agreement(Question(level, seed))
+  question = Question(level, seed)
+  for notation in Notation.all { expect_agreement(question, notation) }
 }
 
-test "each kind of key agrees with the apprentice" { expect_agreement(each(cases.all).question()) }
+test "each kind of key agrees with the apprentice" {
+  expect_agreement(each(cases.all).question(), :fractions)
+}
 
 test "a wheel that's hemmed in still gets a tag that hides no number" {
-  expect_agreement(Question(:hard, 583))
+  expect_agreement(Question(:hard, 583), each(Notation.all))
 }
 
-fn expect_agreement(question: Question) {
-  (asked, key) = (question_sheet(question), key_sheet(question))
+test "a key with halves, quarters or thirds agrees with the apprentice in decimals" {
+  expect_agreement(Question(:hard, each(17, 109, 130)), :decimals)
+}
+
+fn expect_agreement(question: Question, notation: Notation) {
+  in_decimals = notation is :decimals
+  (asked, key) = (question_sheet(question), key_sheet(question, notation))
   reading = apprentice.study(asked)
 
   // The key has the question's number, and shows the same machine.
@@ -27,8 +35,8 @@ fn expect_agreement(question: Question) {
 
   if reading.speeds is some(speeds) {
     expect elements(key, "answer")[0].words
-      == apprentice.bucket_answer(asked, reading.wheels, speeds)
-    expect_marks(key, reading.wheels, speeds)
+      == apprentice.bucket_answer(asked, reading.wheels, speeds, in_decimals)
+    expect_marks(key, reading.wheels, speeds, in_decimals)
     expect_colors(key, reading.wheels, speeds)
   } else {
     expect_loop(key, reading)
@@ -36,14 +44,14 @@ fn expect_agreement(question: Question) {
 }
 
 // Every wheel has one arrow that points its way, and a tag with its speed.
-fn expect_marks(key: Str, wheels: [Wheel], speeds: Map<Text, Ratio>) {
+fn expect_marks(key: Str, wheels: [Wheel], speeds: Map<Text, Ratio>, in_decimals: Bool) {
   arrows = apprentice.arrows(key, "turn")
   tags = elements(key, "speed")
   for at, wheel in wheels {
     speed = speeds.get(wheel.axle) else panic("nothing drives a wheel")
     own = arrows.filter(arrow => apprentice.wheel_under(wheels, arrow.tail) == at)
     expect own.map(arrow => arrow.sense(wheel.center)) == [speed.top.sign()]
-    expect tags.any(tag => tag.words == "{wheel.axle}: {speed.size()}")
+    expect tags.any(tag => tag.words == "{wheel.axle}: {speed.figure(in_decimals)}")
   }
 
   // No tag covers another, or a wheel's size. A letter is about 8 pixels wide.

@@ -3,6 +3,7 @@ import vectors { Vec2 }
 import ./apprentice
 import ./browser { Element, Frame, View, elements }
 import ./cases
+import ./fraction { Notation }
 import ./key { key_sheet }
 import ./levels { Level }
 import ./question { Question }
@@ -10,7 +11,7 @@ import ./sheet { question_sheet }
 
 fn sheets(level: Level, seed: u64) -> List<Text> {
   question = Question(level, seed)
-  [question_sheet(question), key_sheet(question)]
+  [question_sheet(question), key_sheet(question, :fractions), key_sheet(question, :decimals)]
 }
 
 test "the picture fits its panel, and everything fits the page" (level: Level, seed: u64) {
@@ -68,7 +69,7 @@ test "every arrow is clear of belts, the rope and tags" (level: Level, seed: u64
 }
 
 test "an arrow isn't squeezed between the runs of a crossed belt" {
-  expect_clear_arrows(View(key_sheet(Question(:easy, 1726))))
+  expect_clear_arrows(View(key_sheet(Question(:easy, 1726), :fractions)))
 }
 
 // Belts are as dark as arrows, so a head that's on one can hardly be told from a tail.
@@ -90,7 +91,7 @@ test "nothing hides a wheel, a belt or the bucket" (level: Level, seed: u64) {
 }
 
 test "a tag that's short of room still keeps off the bucket" {
-  expect_clear_bucket(key_sheet(Question(:hard, 670)))
+  expect_clear_bucket(key_sheet(Question(:hard, 670), each(Notation.all)))
 }
 
 // Each part is drawn after those that could otherwise cover it.
@@ -153,7 +154,7 @@ fn turns_back(curve: [Vec2<F64>], start: Vec2<F64>, end: Vec2<F64>, rejoin: Vec2
 
 test "words, belts and arrows stand out from what's behind them, even in gray" {
   question = each(cases.all).question()
-  page = if each(false, true) { key_sheet(question) } else { question_sheet(question) }
+  page = if each(false, true) { key_sheet(question, :fractions) } else { question_sheet(question) }
   view = View(page)
   pale = ["panel", "gear", "pulley"].flat_map(class => elements(page, class))
   for part in view.picture + view.rest {

@@ -14,7 +14,7 @@ test "the way round a jammed loop keeps to its level's speeds too" {
 }
 
 fn expect_simple_speeds(level: Level, seed: u64) {
-  page = key_sheet(Question(level, seed))
+  page = key_sheet(Question(level, seed), :fractions)
   var speeds = List<Text>()
   for step in words(page, "step") {
     if step.cut_text(" rpm") is (speed, some(_)) { speeds.push(speed) }
@@ -32,7 +32,7 @@ test "each level has its number of axles and loops, and no link of equal sizes" 
   level: Level,
   seed: u64,
 ) {
-  page = key_sheet(Question(level, seed))
+  page = key_sheet(Question(level, seed), :fractions)
   axles = words(page, "letter").size
   drives = apprentice.study(page).drives.filter(drive => drive.from < drive.to)
   expect drives.all(drive => drive.ratio.top.abs() != drive.ratio.bottom)

@@ -26,7 +26,7 @@ data Options {
     "the paper's numbers would pass the largest --seed",
     mark is none or (paper is not none and seed is not none), "--mark needs --paper and --seed",
     mark is none or (out is none and key is none), "--mark can't go with --out or --key",
-    not decimal or mark is not none, "--decimal needs --mark"
+    not decimal or key is not none or mark is not none, "--decimal needs --key or --mark"
 
 Options is cli.Cli {
   level as "-l --level",
@@ -51,11 +51,11 @@ fn run(options: Options) {
       // Bytes that aren't text make their own line malformed, so that it can be named.
       io.write_stdout(marking.report(practice, io.read(path).utf8_lossy(), notation))
     } else {
-      deliver(options, question_booklet(practice), () => key_booklet(practice))
+      deliver(options, question_booklet(practice), () => key_booklet(practice, notation))
     }
   } else {
     question = Question(only_level(options.level) else panic("only a paper is mixed"), seed)
-    deliver(options, question_sheet(question), () => key_sheet(question))
+    deliver(options, question_sheet(question), () => key_sheet(question, notation))
   }
 }
 

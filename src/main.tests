@@ -1,5 +1,6 @@
 // These tests run the real main on a simulated machine.
 import server/scenarios { CommandResult, read_file, run_command, write_file }
+import ./browser
 
 fn with_tool(scene: fn()) { scenarios.run(main, autostart: false, scene) }
 
@@ -32,7 +33,7 @@ test "saves the key beside the question" with scenarios {
   with_tool(() => {
     expect run_command("-s 7 -k key.svg")
       == CommandResult { stdout: question_sheet(Question(:medium, 7)) }
-    expect read_file("key.svg") == key_sheet(Question(:medium, 7))
+    expect read_file("key.svg") == key_sheet(Question(:medium, 7), :fractions)
   })
 }
 
@@ -59,10 +60,10 @@ test "files are replaced, and the new key stays if the question can't be saved" 
     for name in ["q.svg", "key.svg"] { write_file(name, "earlier") }
     expect run_command("-s 7 -l easy -o q.svg -k key.svg") == CommandResult {}
     expect read_file("q.svg") == question_sheet(Question(:easy, 7))
-    expect read_file("key.svg") == key_sheet(Question(:easy, 7))
+    expect read_file("key.svg") == key_sheet(Question(:easy, 7), :fractions)
 
     expect run_command("-s 8 -l easy -o missing/q.svg -k key.svg").exit_code == 1
-    expect read_file("key.svg") == key_sheet(Question(:easy, 8))
+    expect read_file("key.svg") == key_sheet(Question(:easy, 8), :fractions)
   })
 }
 
@@ -103,14 +104,14 @@ test "a paper's key is saved by the same rules as a question's" with scenarios {
 
     expect run_command("--paper 2 -s 7 -l easy -o paper.html -k key.html") == CommandResult {}
     expect read_file("paper.html") == question_booklet(Paper(:easy, 7, 2))
-    expect read_file("key.html") == key_booklet(Paper(:easy, 7, 2))
+    expect read_file("key.html") == key_booklet(Paper(:easy, 7, 2), :fractions)
 
     expect_error(
       "--paper 2 -s 8 -l easy -o missing/paper.html -k key.html",
       1,
       "missing/paper.html",
     )
-    expect read_file("key.html") == key_booklet(Paper(:easy, 8, 2))
+    expect read_file("key.html") == key_booklet(Paper(:easy, 8, 2), :fractions)
   })
 }
 
@@ -232,5 +233,55 @@ test "marking gives its answers as decimals, and still rounds nothing" with scen
   )
   with_tool(() => {
     expect mark("{options} --decimal", written) == CommandResult { stdout }
+  })
+}
+
+// Also checks that the question or the paper is the same as without --decimal.
+fn decimal_key(options: Str) -> Text {
+  expect run_command("{options} --decimal --out asked --key key") == CommandResult {}
+  expect read_file("asked") == run_command(options).stdout
+  read_file("key") else panic("no key was saved")
+}
+
+test "a key's tags, working and answer are in decimals, and its ratios aren't" with scenarios {
+  with_tool(() => {
+    saved = decimal_key("--level hard --seed 17")
+    for tag in ["B: 22.5", "L: 11.25"] { expect browser.words(saved, "speed").has(tag) }
+    expect browser.words(saved, "sum").has("22.5 × 16/30 =")
+    expect browser.words(saved, "answer")
+      == ["The bucket falls, and its axle, L, turns at 11.25 rpm."]
+  })
+}
+
+test "a jam's two motions are in decimals" with scenarios {
+  with_tool(() => {
+    expect browser.words(decimal_key("--level hard --seed 34"), "conclusion")
+      == ["A can’t turn at 40 rpm clockwise and at 37.5 rpm clockwise, so nothing moves."]
+  })
+}
+
+test "a paper's key has decimals in its list and its full keys, and the paper's options"
+    with scenarios {
+  with_tool(() => {
+    options = "--paper 2 --seed 130 --level hard"
+    saved = decimal_key(options)
+    for answer in ["falls 93.75 rpm", "rises 67.5 rpm"] {
+      expect saved.contains("<td>{answer}</td>")
+    }
+
+    for seed in [130, 131] {
+      expect saved.contains(decimal_key("--level hard --seed {seed}"))
+    }
+
+    expect saved.count("<code>{options}</code>") == 3
+  })
+}
+
+test "--decimal needs a key or a marking, and saves nothing without one" with scenarios {
+  options = each("--level hard --seed 17", "--paper 2")
+  with_tool(() => {
+    expect_error("{options} --decimal", 2, "--decimal needs --key or --mark")
+    expect_error("{options} --decimal --out question.svg", 2, "--decimal needs --key or --mark")
+    expect read_file("question.svg") is none
   })
 }

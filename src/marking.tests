@@ -27,11 +27,12 @@ test "an apprentice who reads every picture correctly has full marks" (
   difficulty: Difficulty,
   seed: u32,
   notation: Notation,
+  writes_decimals: Bool,
 ) {
   paper = Paper(difficulty, seed, 3)
   var written = ""
   for at, question in reverse paper.questions {
-    written.add("{at + 1} {apprentice.short_answer(question_sheet(question))}\n")
+    written.add("{at + 1} {apprentice.short_answer(question_sheet(question), writes_decimals)}\n")
   }
 
   expect report(paper, written, notation) == "1: 2 of 2\n2: 2 of 2\n3: 2 of 2\nScore: 6 of 6\n"

@@ -13,14 +13,15 @@ fn lines(working: Working) -> List<Text> {
 }
 
 test "a jam's working goes round the loop to a second motion" {
-  working = explain_jam(Fraction.whole(60), Jam {
+  jam = Jam {
     lead_in: [Link { coupling: :open_belt, from: 0, to: 1, from_size: 12, to_size: 24 }],
     round: [
       Link { coupling: :mesh, from: 1, to: 2, from_size: 30, to_size: 40 },
       Link { coupling: :crossed_belt, from: 2, to: 1, from_size: 24, to_size: 15 },
     ],
-  })
+  }
 
+  working = explain_jam(Fraction.whole(60), jam, :fractions)
   expect working.answer == "The machine is jammed by the loop B–C–B. The bucket stays still: 0 rpm."
   expect lines(working) == [
     "A:  60 rpm clockwise",
@@ -35,26 +36,32 @@ test "a jam's working goes round the loop to a second motion" {
 test "a running machine's working ends at the answer" {
   question = Question(:easy, u64(each(0..12)))
   :turns(routes) = question.verdict else return
-  working = explain(question)
+  working = explain(question, :fractions)
   speed = routes[question.machine.last_axle()].speed
-  expect working.rows.last()?.motion == motion(speed)
+  expect working.rows.last()?.motion == motion(speed, :fractions)
   expect working.answer.ends_with(" {speed.abs()} rpm.")
 }
 
 test "an apprentice can follow each line of the printed working" (level: Level, seed: u64) {
-  expect_true_working(Question(level, seed))
+  question = Question(level, seed)
+  for notation in Notation.all { expect_true_working(question, notation) }
 }
 
 test "an apprentice can follow each kind of working" {
-  expect_true_working(each(cases.all).question())
+  expect_true_working(each(cases.all).question(), :fractions)
 }
 
-fn expect_true_working(question: Question) {
-  (asked, key_page) = (question_sheet(question), key_sheet(question))
+test "an apprentice can follow a working in decimals, with a jam or with thirds" {
+  expect_true_working(Question(:hard, each(17, 34, 109)), :decimals)
+}
+
+fn expect_true_working(question: Question, notation: Notation) {
+  in_decimals = notation is :decimals
+  (asked, key_page) = (question_sheet(question), key_sheet(question, notation))
   reading = apprentice.study(asked)
-  stops = follow_working(key_page, reading)
+  stops = follow_working(key_page, reading, in_decimals)
   if reading.speeds is none {
-    expect_two_motions(key_page, stops)
+    expect_two_motions(key_page, stops, in_decimals)
   } else {
     expect_bucket_reached(key_page, stops, apprentice.read_hoist(asked, reading.wheels))
   }
@@ -64,9 +71,9 @@ fn expect_true_working(question: Question) {
 data Stop { axle: Text, speed: Ratio }
 
 // Takes only the order of the axles from the key, and works out the rest from the picture.
-fn follow_working(key_page: Str, reading: Reading) -> List<Stop> {
+fn follow_working(key_page: Str, reading: Reading, in_decimals: Bool) -> List<Stop> {
   printed = printed_rows(key_page)
-  expect printed[0] == ["A", "motor", "", spoken(reading.motor)]
+  expect printed[0] == ["A", "motor", "", spoken(reading.motor, in_decimals)]
 
   var stops: List<Stop> = [Stop { axle: "A", speed: reading.motor }]
   for at, row in printed[1..] {
@@ -74,8 +81,8 @@ fn follow_working(key_page: Str, reading: Reading) -> List<Stop> {
     axle = row[0].strip_prefix("{from.axle} → ") else panic("the working skips a step")
     drive = reading.drive(from.axle, axle)
     speed = from.speed.times(drive.ratio)
-    sum = "{from.speed.size()} × {drive.ratio.size()} ="
-    expect row[1..] == [rule_of(drive), sum, spoken(speed)]
+    sum = "{from.speed.figure(in_decimals)} × {drive.ratio.size()} ="
+    expect row[1..] == [rule_of(drive), sum, spoken(speed, in_decimals)]
     stops.push(Stop { axle, speed })
   }
 
@@ -94,7 +101,9 @@ fn way(speed: Ratio) -> Str {
   if speed.top < 0 { "anticlockwise" } else { "clockwise" }
 }
 
-fn spoken(speed: Ratio) -> Text { "{speed.size()} rpm {way(speed)}" }
+fn spoken(speed: Ratio, in_decimals: Bool) -> Text {
+  "{speed.figure(in_decimals)} rpm {way(speed)}"
+}
 
 fn rule_of(drive: Drive) -> Text {
   if drive.ratio.top > 0 { return "open belt: same direction" }
@@ -112,14 +121,14 @@ fn expect_bucket_reached(key_page: Str, stops: [Stop], hoist: apprentice.Hoist) 
 }
 
 // The working goes round the loop that the answer names, and marks the two motions that disagree.
-fn expect_two_motions(key_page: Str, stops: [Stop]) {
+fn expect_two_motions(key_page: Str, stops: [Stop], in_decimals: Bool) {
   end = stops[stops.size - 1]
   entry = stops.find_where(stop => stop.axle == end.axle) else panic("the end is one of the stops")
   start = stops[entry]
   expect start.speed != end.speed
 
   round = stops[entry..].map(stop => stop.axle).join("–")
-  (first, second) = (spoken(start.speed), spoken(end.speed))
+  (first, second) = (spoken(start.speed, in_decimals), spoken(end.speed, in_decimals))
   expect words(key_page, "answer")[0].contains(" {round}.")
   expect words(key_page, "clash") == [first, second]
   expect words(key_page, "conclusion")

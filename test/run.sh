@@ -19,10 +19,22 @@ options=$(sed -n 's/.*Page 50 of 50.*<code>\(.*\)<\/code>.*/\1/p' random.html)
 cmp random.html again.html
 cmp random-key.html again-key.html
 
+# Takes a key's file, and then its paper's options.
+expect_full_marks() {
+  sed -n 's/^<tr><td>\([0-9]*\)<.*<td>\(.*\)<\/td><\/tr>/\1 \2/p' "$1" > answers.txt
+  shift
+  "$PROGRAM" "$@" --mark answers.txt > marks.txt
+  grep -qx 'Score: 100 of 100' marks.txt
+}
+
 # The key's list earns full marks.
-sed -n 's/^<tr><td>\([0-9]*\)<.*<td>\(.*\)<\/td><\/tr>/\1 \2/p' random-key.html > answers.txt
-"$PROGRAM" $options --mark answers.txt > marks.txt
-grep -qx 'Score: 100 of 100' marks.txt
+expect_full_marks random-key.html $options
+
+# So does a list in decimals, on the largest paper, whose answers have halves, thirds and quarters.
+options='--paper 50 --seed 100 --level hard'
+"$PROGRAM" $options --decimal --out hard.html --key hard-key.html
+"$PROGRAM" $options | cmp - hard.html
+expect_full_marks hard-key.html $options --decimal
 
 # The last of a million digits counts.
 printf '1 rises 120.%01000000d\n2 falls 13.5%01000000d\n' 0 1 > long.txt
