@@ -46,6 +46,14 @@ To have a paper marked, write a line for each page that you answered, in any ord
 
 One mark is for the word, and one for the exact speed, so no decimal is right for 125/3. `jammed` by itself means a speed of 0. If a line is malformed, divides by zero, repeats a page or names one outside the paper, the command names the first such line, marks nothing and exits with 1.
 
+## Speeds as decimals
+
+    tmp/wheel --level hard --seed 17 --decimal --out question.svg --key key.svg
+
+With `--decimal`, a key, a paper's key and `--mark` write 27/2 as `13.5` and 45/4 as `11.25`, while 40 stays `40`. Thirds, such as `125/3`, stay fractions, since no decimal equals them and a rounded one would lose the mark. Ratios of sizes, such as `× 16/30`, stay as they are.
+
+It changes no question, paper, mark or score, so without `--key` or `--mark` it's refused, and the command exits with 2.
+
 ## How far to trust it
 
 **Proved,** for every machine that gets an answer:
@@ -62,6 +70,8 @@ One mark is for the word, and one for the exact speed, so no decimal is right fo
 - Once a line has been read, it earns one mark exactly when its word is right, and one exactly when its speed equals the last axle's, or 0 in a jam. With no speed, only a right `jammed` earns the second. A page with no answer earns nothing.
 - Once a speed has been split into a whole number and a fraction, every digit counts, however many there are, and a division by zero is refused. Splitting it is only tested.
 
+**Proved,** for `--decimal`: a speed has a decimal exactly when two places are enough, and that decimal equals it. Writing out its digits is only tested.
+
 The proofs stop at the machine's positions and sizes, and at the answer as a value. None says that a sheet's shapes or words show them truly, or that making a question ends without a crash.
 
 **Checked on every run.** It's proved that no question skips these checks:
@@ -72,18 +82,19 @@ The proofs stop at the machine's positions and sizes, and at the answer as a val
 The first two checks are proved to mean what's said here. The geometry in the third is only tested.
 
 **Only tested:**
-- That the sheets show the machine and what was worked out. A separate reader (src/apprentice.tests) answers each question from its SVG alone. It has to agree with the axle that's asked about, and with the key's answer, arrowheads, colors, speeds, outline and every line of its working.
+- That the sheets show the machine and what was worked out. A separate reader (src/apprentice.tests) answers each question from its SVG alone. It has to agree with the axle that's asked about, and with the key's answer, arrowheads, colors, speeds, outline and every line of its working, both in fractions and in decimals.
 - That the drawn teeth match their labels and don't overlap, that nothing hides a wheel, a number or the bucket, that arrows keep clear of belts, the rope and tags, that the ink shows, and that everything fits the page. The width of words is estimated, since the tests have no fonts.
 - That a blamed loop never doubles back, so it takes in no wheel that only leads to the jam.
 - That the three answers are about equally common, and that a question has none of the key's marks.
-- That each level has its axles, loops and kinds of jam, and that a number keeps making the same machine. 600 questions and their keys are pinned byte for byte.
+- That each level has its axles, loops and kinds of jam, and that a number keeps making the same machine. 600 questions and their keys are pinned byte for byte, and so are two papers with their keys and marking.
 - That a paper's pages hold the single sheets unchanged, under the right headings, and that the key's list and the marking agree with the separate reader.
 - That a paper and its key print on the right number of pages, on A4 and Letter. Only Chromium is tried, and the test is skipped without it.
 - Reading a file of answers, matching its lines to pages, and adding up and printing the marks.
+- That `--decimal` changes no question, paper or mark, and that the answers it prints earn full marks.
 - That the search for a machine ends, and the command line and its files.
 
 ## The code
 
-`levels` plans a machine, `stages` proposes its parts, and `builder` keeps those in which `flaws` finds nothing wrong. `machine` turns positions into connections, `train` carries motion through them, and `verdict` finds any jam. `sheet` and `key` make the two pages, with `drawing` and `working`.
+`levels` plans a machine, `stages` proposes its parts, and `builder` keeps those in which `flaws` finds nothing wrong. `machine` turns positions into connections, `train` carries motion through them, and `verdict` finds any jam. `sheet` and `key` make the two pages, with `drawing` and `working`. `fraction` keeps speeds exact, and writes them in either notation.
 
 `paper` chooses a paper's questions, and `booklet` binds their sheets as HTML. `answers` reads an apprentice's file, and `marking` scores it.
