@@ -58,24 +58,28 @@ It changes no question, paper, mark or score, so without `--key` or `--mark` it'
 
 **Proved,** for every machine that gets an answer:
 - Two gears count as meshed exactly when their teeth come within 14 pixels of each other, before the picture is scaled to the page. They turn opposite ways, in the ratio of their tooth counts.
-- Each belt reaches the answer with the sizes of its own two pulleys, and reverses the direction exactly when it's crossed.
+- A belt changes the speed in the ratio of its two pulleys' sizes, and reverses the direction exactly when it's crossed.
 - If a machine is said to turn, its speeds suit the motor and every mesh and belt exactly, and no other speeds do.
 - If it's called jammed, no speeds would suit them all.
-- The speed in the answer is the last axle's, and the bucket goes the way that the rope's side of that axle's drum does.
+- The answer gives the speed of the bucket's axle. The bucket rises if that axle winds the rope up, and falls if it lets it out.
 - The question sheet is made from the machine, its level and its number alone, without the answer.
 
 **Proved,** for every paper:
 - Its questions are the ones that their numbers and levels make alone. The numbers count up by one, and the levels are as described above.
-- Its document is made from its options and its question sheets alone, without the answers.
-- Once a line has been read, it earns one mark exactly when its word is right, and one exactly when its speed equals the last axle's, or 0 in a jam. With no speed, only a right `jammed` earns the second. A page with no answer earns nothing.
-- Once a speed has been split into a whole number and a fraction, every digit counts, however many there are, and a division by zero is refused. Splitting it is only tested.
+- It's made from its question sheets and the line of options at the top of each page alone. That this line gives no answer away is only tested.
 
-**Proved,** for `--decimal`: a speed has a decimal exactly when two places are enough, and that decimal equals it. Writing out its digits is only tested.
+**Proved,** for `--mark`:
+- An answer earns one mark for the right word, and one for the exact speed, which is 0 in a jam. Nothing else earns a mark. A missing speed counts as 0 after `jammed`, and as wrong otherwise.
+- Every digit of a speed counts, however many there are, and a division by zero is refused.
 
-The proofs stop at the machine's positions and sizes, and at the answer as a value. None says that a sheet's shapes or words show them truly, or that making a question ends without a crash.
+Those two start from a line that's already split into its word and its numbers. Splitting the lines, matching them to pages, and adding up and printing the marks are only tested.
+
+**Proved,** for `--decimal`: turning a speed into a decimal rounds nothing, and works whenever two places are enough. That a key or a marking prints that decimal is only tested.
+
+The proofs cover what's worked out, and not how it's shown. None says that a sheet's shapes and words show the machine and its answer truly, that the command follows your options and sends each sheet to the right place, or that making a question ends without a crash.
 
 **Checked on every run.** It's proved that no question skips these checks:
-- The loop that's blamed for a jam is closed, is made of the machine's own connections, comes back to its first axle with a different motion, and with the way to it would jam the motor by itself. If it weren't, the command would stop with no sheet.
+- The loop that's blamed for a jam is made of the machine's own connections, is driven by the motor, and comes back to its first axle with a different motion. If this check fails, the command stops with no sheet.
 - The speeds of a machine that turns, and those on the way round a jammed loop, are whole, or at `hard` no finer than quarters. In a machine that turns, they're between 4 and 600 rpm. A machine that fails is thrown away.
 - Meshed gears sit at the right distance with their teeth in step, and other wheels stand clearly apart. The straight runs of belts, the rope and the bucket keep clear of each other and of other axles' wheels, and every size has room to be printed. A machine that fails is thrown away.
 
@@ -83,15 +87,14 @@ The first two checks are proved to mean what's said here. The geometry in the th
 
 **Only tested:**
 - That the sheets show the machine and what was worked out. A separate reader (src/apprentice.tests) answers each question from its SVG alone. It has to agree with the axle that's asked about, and with the key's answer, arrowheads, colors, speeds, outline and every line of its working, both in fractions and in decimals.
-- That the drawn teeth match their labels and don't overlap, that nothing hides a wheel, a number or the bucket, that arrows keep clear of belts, the rope and tags, that the ink shows, and that everything fits the page. The width of words is estimated, since the tests have no fonts.
+- That the drawn teeth match their labels and don't overlap, that nothing hides a wheel, a number or the bucket, that arrows keep clear of belts, the rope and tags, that the ink shows, and that everything fits the page. The width of words is estimated, since the tests have no fonts. On a rare key, a tag does cover the tip of the motor's arrow (see REVIEWS.md).
 - That a blamed loop never doubles back, so it takes in no wheel that only leads to the jam.
 - That the three answers are about equally common, and that a question has none of the key's marks.
 - That each level has its axles, loops and kinds of jam, and that a number keeps making the same machine. 600 questions and their keys are pinned byte for byte, and so are two papers with their keys and marking.
 - That a paper's pages hold the single sheets unchanged, under the right headings, and that the key's list and the marking agree with the separate reader.
 - That a paper and its key print on the right number of pages, on A4 and Letter. Only Chromium is tried, and the test is skipped without it.
-- Reading a file of answers, matching its lines to pages, and adding up and printing the marks.
 - That `--decimal` changes no question, paper or mark, and that the answers it prints earn full marks.
-- That the search for a machine ends, and the command line and its files.
+- That the search for a machine ends, and that the command follows its options and saves the right files.
 
 ## The code
 
