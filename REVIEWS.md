@@ -22,3 +22,20 @@ Mending it changes those keys, which the tickets have so far kept byte for byte.
 - **Papers.** Mixed papers of 1 to 50 pages held the single sheets and keys unchanged, and their printed options made them again. A hard paper of 50 and its decimal key printed as 50 and 51 pages on A4 and Letter. Of 1,200 timed papers of 50, the slowest took 0.8 s with its key.
 - **Marking.** Those 1,200 papers were marked correctly, with shuffled lines, unreduced and mixed fractions, and speeds that were out by 10⁻³⁰. Also tried: a million digits, ten million blank lines, every byte as a separator, signs, byte-order marks and repeated pages. UTF-16, a no-break space between words and `13½` are refused, with the line's number.
 - **Files.** Links, pipes, redirects, folders, a full device, two names for one file, and the marking piped into itself. An old paper is left beside a new key if the new paper can't be saved, as the owner has settled. Two runs at once into the same two files can also leave such a pair. Each sheet shows its own number.
+
+## 2027-01-08, at da3803d
+This review looked where the one above didn't, and found no new bug. That one's bug and its three questions are still open.
+
+### For the owner to decide
+1. **May the letter of the bucket's axle give a jam away?** On `easy`, a sheet that asks "How fast does the bucket’s axle, E, turn?" was jammed all 22,715 times in 150,000 questions, which is nearly half of that level's jams. Try `--level easy` with `--seed` 9, 11 or 30. Axle D was never jammed. F on `medium` (3% of questions) and K on `hard` (1%) were always jammed too. An apprentice who notices gets 2 of 2 on those pages without looking at the picture, which strains rule 6 in NOTES.md. It isn't listed as a bug, since the letter only counts the machine's own axles, and the answers are right. Changing it would change the machines that numbers make.
+2. **Must a key read well without Helvetica, Arial or Liberation Sans?** README.md says that the width of words is only estimated. With DejaVu Sans as the only font, a long sum in a `hard` key's working runs into the words before it. On the key to hard 2050, the first digit of `320/3 × 30/24 =` is printed over the end of "reverses". There was about one such line for each `hard` key. Nothing overlapped on a question, or with Liberation Sans.
+
+### What was tried
+- **Overlaps.** The keys to numbers 100,000 to 249,999 at each level, half of them in decimals, were measured from their SVG. No teeth collided, no belt, rope or arrow touched a size, and no tag covered a size, a letter, an arrow, the drum or another tag. On hard 220411, a tag covers the place where a belt crosses. NOTES.md allows that, and the belt still reads as crossed.
+- **Patterns.** No machine came twice in those 450,000, and each answer came a third of the time. The answer didn't follow from the number, the page before, the same number at another level, the motor's speed or direction, or the rope's side.
+- **Fonts.** Chromium measured the words on 250 questions and their keys, in both fonts, including those with the longest numbers.
+- **Printing a single SVG.** Upright, each sheet tried was one page on Letter and A4, including a key as tall as any found. A4 trims under 2 pixels from the end of the heading and the picture's frame. In landscape, those tried split over two pages.
+- **The other way round a jam.** As README.md warns, it gives finer fractions than the level's: in 1 `medium` jam in 7 (ninths on number 57), and 1 `hard` jam in 18. The answer is the same.
+- **The command line.** `-` and empty names, missing values, repeated and misspelled options, odd numbers, very long and non-UTF-8 file names, a terminal, closed streams, an empty environment, and 1,000 random numbers.
+- **Saving.** Runs that were interrupted, killed or stopped by a limit on file size left the old files whole. A replaced file kept its permissions.
+- **Answers.** Every Unicode space, control and format character, alone on a line and at either end of an answer, and near misses such as `1. rises 5` and `1 rises 13,5`. Each was read as white space, or refused with its line's number.
