@@ -208,6 +208,15 @@ test "marking needs a paper and its seed, and saves nothing" with scenarios {
   })
 }
 
+test "marking needs a level, whether or not the answers can be read" with scenarios {
+  with_tool(() => {
+    write_file("answers.txt", "1 rises 120\n2 falls 13.5\n3 jammed\n")
+    expect_error("--paper 3 --seed 100 --mark answers.txt", 2, "--level")
+    expect_error("--paper 3 --seed 100 --decimal --mark missing.txt", 2, "--level")
+    expect_error("--paper 2 --seed 18446744073709551614 --mark answers.txt", 2, "--level")
+  })
+}
+
 test "marking gives its answers as decimals, and still rounds nothing" with scenarios {
   (options, written, stdout) = each(
     (
