@@ -217,6 +217,32 @@ test "marking needs a level, whether or not the answers can be read" with scenar
   })
 }
 
+test "right answers get full marks or a refusal, whichever of a page's options are forgotten" (
+  seed: u32,
+) with scenarios {
+  practice = Paper(each(Difficulty.all), seed, 2)
+  printed = question_booklet(practice).cut_text("<code>").1 else panic("a page has no options")
+  var given = "", forgotten = List<Text>()
+  for option in printed.cut('<').0.words().list().chunks(2) {
+    if each(true, false) { given.add("{option.join(" ")} ") } else { forgotten.push(option[0]) }
+  }
+
+  var written = ""
+  for at, question in practice.questions {
+    written.add("{at + 1} {question.short_answer(:fractions)}\n")
+  }
+
+  with_tool(() => {
+    ran = mark(given.trim(), written)
+    if forgotten.is_empty() {
+      expect ran == CommandResult { stdout: "1: 2 of 2\n2: 2 of 2\nScore: 4 of 4\n" }
+    } else {
+      expect ran.exit_code == 2 and ran.stdout == ""
+      expect forgotten.all(name => ran.stderr.contains(name))
+    }
+  })
+}
+
 test "marking gives its answers as decimals, and still rounds nothing" with scenarios {
   (options, written, stdout) = each(
     (
