@@ -44,6 +44,8 @@ To have a paper marked, write a line for each page that you answered, in any ord
     3: 0 of 2, answer: jammed
     Score: 3 of 6
 
+`--mark` needs all three of the options that are printed on the paper's pages: `--paper`, `--seed` and `--level`, even if that's `medium`. Without one, it marks nothing and exits with 2.
+
 One mark is for the word, and one for the exact speed, so no decimal is right for 125/3. `jammed` by itself means a speed of 0. If a line is malformed, divides by zero, repeats a page or names one outside the paper, the command names the first such line, marks nothing and exits with 1.
 
 ## Speeds as decimals

@@ -13,18 +13,19 @@ import ./sheet { question_sheet }
 // Makes a mechanical reasoning question about gears, belts and a bucket, as an SVG picture.
 // It can also make a whole paper of them, as HTML.
 data Options {
-  level: Difficulty = :medium,  // how large and tricky the machine is
-  seed: u64?,  // the first question's number, which is random if you leave it out
-  paper: PageCount?,  // make a paper of N questions
-  out: cli.File?,  // save the question or the paper here, and don't print it
-  key: cli.File?,  // save the answer key here
-  mark: cli.File?,  // mark the paper's answers in this file, with lines like: 2 falls 27/2
-  decimal: Bool,  // write speeds as decimals, such as 13.5, though thirds stay fractions
+  level: Difficulty?,  // how large and tricky the machine is: medium by default, except with --mark
+  seed: u64?,          // the first question's number, which is random if you leave it out
+  paper: PageCount?,   // make a paper of N questions
+  out: cli.File?,      // save the question or the paper here, and don't print it
+  key: cli.File?,      // save the answer key here
+  mark: cli.File?,     // mark the paper's answers in this file, with lines like: 2 falls 27/2
+  decimal: Bool,       // write speeds as decimals, such as 13.5, though thirds stay fractions
 }
-  where level is not :mixed or paper is not none, "--level mixed needs --paper",
+  where mark is none or (paper is not none and seed is not none and level is not none),
+    "--mark needs --paper, --seed and --level",
+    level is not some(:mixed) or paper is not none, "--level mixed needs --paper",
     has_enough_seeds(seed else random_seeds, paper else 1),
     "the paper's numbers would pass the largest --seed",
-    mark is none or (paper is not none and seed is not none), "--mark needs --paper and --seed",
     mark is none or (out is none and key is none), "--mark can't go with --out or --key",
     not decimal or key is not none or mark is not none, "--decimal needs --key or --mark"
 
@@ -43,10 +44,11 @@ const random_seeds = 1_000_000
 data SameFile {}
 
 fn run(options: Options) {
+  level = options.level else :medium
   seed = options.seed else u64(Random.below(random_seeds))
   notation: Notation = if options.decimal { :decimals } else { :fractions }
   if options.paper is some(pages) {
-    practice = Paper(options.level, seed, pages)
+    practice = Paper(level, seed, pages)
     if options.mark?.path() is some(path) {
       // Bytes that aren't text make their own line malformed, so that it can be named.
       io.write_stdout(marking.report(practice, io.read(path).utf8_lossy(), notation))
@@ -54,7 +56,7 @@ fn run(options: Options) {
       deliver(options, question_booklet(practice), () => key_booklet(practice, notation))
     }
   } else {
-    question = Question(only_level(options.level) else panic("only a paper is mixed"), seed)
+    question = Question(only_level(level) else panic("only a paper is mixed"), seed)
     deliver(options, question_sheet(question), () => key_sheet(question, notation))
   }
 }

@@ -175,7 +175,8 @@ test "marks an empty file, on the paper with the largest numbers" with scenarios
       Score: 0 of 4
 
       """
-    expect mark("--paper 2 --seed 18446744073709551614", written) == CommandResult { stdout }
+    expect mark("--paper 2 --seed 18446744073709551614 --level medium", written)
+      == CommandResult { stdout }
   })
 }
 
@@ -202,7 +203,7 @@ test "marking needs a paper and its seed, and saves nothing" with scenarios {
     expect_error("--paper 3 --mark answers.txt", 2, "--seed")
     expect_error("--seed 3 --mark answers.txt", 2, "--paper")
     for option in ["--out", "--key"] {
-      expect_error("--paper 3 --seed 3 --mark answers.txt {option} new", 2, option)
+      expect_error("--paper 3 --seed 3 --level easy --mark answers.txt {option} new", 2, option)
       expect read_file("new") is none
     }
   })
@@ -259,6 +260,11 @@ test "marking gives its answers as decimals, and still rounds nothing" with scen
       "--paper 3 --seed 102 --level medium",
       "",
       "1: 0 of 2, answer: falls 75 rpm\n2: 0 of 2, answer: rises 54 rpm\n3: 0 of 2, answer: rises 50 rpm\nScore: 0 of 6\n",
+    ),
+    (
+      "--paper 2 --seed 108 -l hard",
+      "2 falls 41.67\n",
+      "1: 0 of 2, answer: rises 64 rpm\n2: 1 of 2, answer: falls 125/3 rpm\nScore: 1 of 4\n",
     ),
     (
       "--paper 1 --seed 109 --level hard",
