@@ -1,5 +1,6 @@
 import ./apprentice
 import ./browser { elements, words }
+import ./key { key_sheet }
 
 test "wheels are drawn as labeled, and teeth fall into gaps" (level: Level, seed: u64) {
   expect_true_wheels(Question(level, seed))
@@ -40,6 +41,12 @@ test "the sheet asks about the axle that the bucket hangs from" (level: Level, s
   // No two axles share a letter, and the bucket's is the last.
   letters = words(page, "letter").sorted()
   expect "ABCDEFGHJKLMNPQRSTUVWXYZ".starts_with(letters.join("")) and letters.last() == axle
+}
+
+test "easy 9 is jammed, and its question doesn't name the bucket's axle" {
+  question = Question(:easy, 9)
+  expect words(question_sheet(question), "ask")[1] == "2. How fast does the bucket’s axle turn?"
+  expect words(key_sheet(question, :fractions), "answer")[0].starts_with("The machine is jammed")
 }
 
 test "the sheet states the rules that its answer depends on" {
