@@ -1,5 +1,5 @@
 import ./apprentice
-import ./browser { elements, words }
+import ./browser { View, elements, words }
 import ./key { key_sheet }
 
 test "wheels are drawn as labeled, and teeth fall into gaps" (level: Level, seed: u64) {
@@ -60,6 +60,19 @@ test "the sheet states the rules that its answer depends on" {
       "0 if the machine is jammed.",
     )
   )
+}
+
+// Each part of the page around the picture, by its style and its words, apart from the number.
+fn wording(level: Level, seed: u64) -> List<(List<Text>, Text)> {
+  View(question_sheet(Question(level, seed))).rest
+    .map(part => (part.classes, part.words.replace("Question {seed} · {level.name}", "")))
+}
+
+test "outside its heading and its picture, every question has the same words" (
+  level: Level,
+  seed: u64,
+) {
+  expect wording(level, seed) == wording(:easy, 0)
 }
 
 test "a jammed machine's sheet has the same words and colors as any other" {
