@@ -9,8 +9,8 @@
 3. A machine is called jammed only when a loop demands two different motions of one wheel, and a machine with such a loop is never said to turn.
 4. The key answers the picture that I was given: if I read the picture correctly, I get the key's answer.
 5. I can read the picture: teeth fall into gaps, and nothing hides a wheel, a number or the bucket.
-6. A question or a paper gives no answer away, on its pages or in its source.
-7. A number keeps its machine, at each level.
+6. A question or a paper gives no answer away, on its pages or in its source, beyond the hint in its number of axles. Outside its heading and its picture, every question sheet has the same words.
+7. A number keeps its machine, its question's picture and its answer, at each level, and a paper keeps its marks.
 8. Each page of a paper has the very question that its number and level make alone, and the key's list, the full key and the marking all give that question's answer.
 9. A mark is given exactly when that part of my answer is right, with nothing rounded.
 10. `--decimal` changes no question or paper, not even the options that its pages show, and no mark or score.

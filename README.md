@@ -20,6 +20,8 @@ Open the files in a browser to read or print them. Each sheet shows its number a
 
 Those are the speeds on the key. Going round a jammed loop by another way than the key's can give finer fractions.
 
+The number of axles in the picture hints at the answer. Every machine that was tried jammed if it had 5 axles on `easy`, 6 on `medium` or 10 on `hard`, and none did with 4 on `easy`. That stays, so that sheets that are already printed keep their keys.
+
 It exits with 1 if it can't read or write a file, and with 2 for a wrong command line, such as one that sends both sheets to the same file.
 
 ## Sitting a paper
@@ -88,10 +90,10 @@ The proofs cover what's worked out, and not how it's shown. None says that a she
 The first two checks are proved to mean what's said here. The geometry in the third is only tested.
 
 **Only tested:**
-- That the sheets show the machine and what was worked out. A separate reader (src/apprentice.tests) answers each question from its SVG alone. It has to agree with the axle that's asked about, and with the key's answer, arrowheads, colors, speeds, outline and every line of its working, both in fractions and in decimals.
+- That the sheets show the machine and what was worked out. A separate reader (src/apprentice.tests) answers each question from its SVG alone. It has to agree with the key's answer, arrowheads, colors, speeds, outline and every line of its working, both in fractions and in decimals.
 - That the drawn teeth match their labels and don't overlap, that nothing hides a wheel, a number or the bucket, that arrows keep clear of belts, the rope and tags, that the ink shows, and that everything fits the page. The width of words is estimated, since the tests have no fonts. On a rare key, a tag does cover the tip of the motor's arrow (see REVIEWS.md).
 - That a blamed loop never doubles back, so it takes in no wheel that only leads to the jam.
-- That the three answers are about equally common, and that a question has none of the key's marks.
+- That the three answers are about equally common, that a question has none of the key's marks, and that all questions have the same words outside their heading and picture.
 - That each level has its axles, loops and kinds of jam, and that a number keeps making the same machine. 600 questions and their keys are pinned byte for byte, and so are two papers with their keys and marking.
 - That a paper's pages hold the single sheets unchanged, under the right headings, and that the key's list and the marking agree with the separate reader.
 - That a paper and its key print on the right number of pages, on A4 and Letter. Only Chromium is tried, and the test is skipped without it.

@@ -1,6 +1,6 @@
 // The question sheet, and the heading and picture that its key shares.
 import markup
-import ./drawing { letter }
+import ./drawing
 import ./layout
 import ./levels { Level }
 import ./machine { Machine }
@@ -69,6 +69,12 @@ fn ask_about(machine: Machine, level: Level, seed: u64) -> Html {
 
   picture = drawing.draw(machine, machine.axles.map(_ => "plain"))
   var page = Page("Question {seed} · {level.name}", picture, layout.bounds(machine))
+  write_questions(edit page)
+  page.finish()
+}
+
+// This isn't given the machine, since even the letter of an axle can tell of a jam.
+fn write_questions(edit page: Page) {
   page.skip(24)
   page.write(
     "note",
@@ -96,7 +102,7 @@ fn ask_about(machine: Machine, level: Level, seed: u64) -> Html {
   }
 
   page.skip(56)
-  page.write("ask", 0, "2. How fast does the bucket’s axle, {letter(machine.last_axle())}, turn?")
+  page.write("ask", 0, "2. How fast does the bucket’s axle turn?")
   page.skip(46)
   page.add(svg.box("blank", vec(margin + 24, page.y - 20), vec(110, 40), 3))
   page.write("choice", 144, "rpm")
@@ -106,5 +112,4 @@ fn ask_about(machine: Machine, level: Level, seed: u64) -> Html {
     "Give a whole number or an exact fraction, or 0 if the machine is jammed.",
   )
   page.skip(16)
-  page.finish()
 }

@@ -26,13 +26,16 @@ fn expect_true_wheels(question: Question) {
   }
 }
 
-test "the sheet asks about the axle that the bucket hangs from" (level: Level, seed: u64) {
+test "the sheet asks its two questions, and the bucket hangs from the last axle" (
+  level: Level,
+  seed: u64,
+) {
   page = question_sheet(Question(level, seed))
   wheels = apprentice.study(page).wheels
   axle = apprentice.read_hoist(page, wheels).axle
   expect words(page, "ask") == [
     "1. The motor tries to turn axle A as the arrow shows. Does the bucket rise or fall?",
-    "2. How fast does the bucket’s axle, {axle}, turn?",
+    "2. How fast does the bucket’s axle turn?",
   ]
   expect words(page, "choice")
     == ["It rises.", "It falls.", "Neither: the machine is jammed.", "rpm"]

@@ -1,6 +1,5 @@
 #!/bin/sh
-# A number keeps its machine, and single sheets stay byte for byte as they were before papers came.
-# Papers, their keys and their marking stay as they were before --decimal came.
+# A number keeps its machine. Sheets, papers, their keys and their marking stay the same, byte for byte.
 set -eu
 
 # The checksum of a level's first 200 questions and their keys.
@@ -11,9 +10,9 @@ checksum() {
   done | cksum
 }
 
-[ "$(checksum easy)" = '2141938611 8088578' ]
-[ "$(checksum medium)" = '1128152543 11635311' ]
-[ "$(checksum hard)" = '2931055103 17587682' ]
+[ "$(checksum easy)" = '892660298 8087778' ]
+[ "$(checksum medium)" = '3316063767 11634511' ]
+[ "$(checksum hard)" = '1630361879 17586882' ]
 
 # The checksum of a paper, its key and the marks for giving one answer on every page.
 paper_checksum() {
@@ -24,5 +23,5 @@ paper_checksum() {
   cat paper.html key.html marks.txt | cksum
 }
 
-[ "$(paper_checksum mixed)" = '3729318618 3133974' ]
-[ "$(paper_checksum hard)" = '158516061 4359136' ]
+[ "$(paper_checksum mixed)" = '166046510 3133774' ]
+[ "$(paper_checksum hard)" = '2726870148 4358936' ]
