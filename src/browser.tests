@@ -1,6 +1,7 @@
 // Reads an SVG sheet as a browser would: what is where, and in which style. It shares no code with
 // the program.
 import vectors { Vec2 }
+import ./fonts
 
 // A rectangle's points are two opposite corners, and a path's radius is half of its width.
 pub data Element {
@@ -198,17 +199,19 @@ pub fn View.frame(self, element: Element) -> Frame {
   Frame { low: low - reach, high: high + reach }
 }
 
-// There are no fonts here, so this goes by the size of an average letter.
+// It holds the words in either font. The sheets put the baseline 0.35 of the type's size below `y`.
 fn View.text_frame(self, text: Element) -> Frame {
-  letter_width = if @style(text, "font-weight") == "bold" { 0.6 } else { 0.5 }
-  extent = Vec2 { x: letter_width * F64(text.words.char_count()), y: 0.75 } * @font_size(text)
+  is_bold = (@style(text, "font-weight") else @style(text, "font") else "").contains("bold")
+  height = fonts.above_baseline + fonts.below_baseline(text.words)
+  extent = Vec2 { x: fonts.width(text.words, is_bold), y: height } * @font_size(text)
   part_before = match @style(text, "text-anchor") else "start" {
     "middle" => 0.5
     "end" => 1.0
     else => 0.0
   }
 
-  low = text.points[0] - Vec2 { x: extent.x * part_before, y: extent.y / 2 }
+  low = text.points[0]
+    - Vec2 { x: extent.x * part_before, y: (fonts.above_baseline - 0.35) * @font_size(text) }
   Frame { low, high: low + extent }
 }
 

@@ -23,13 +23,38 @@ test "the picture fits its panel, and everything fits the page" (level: Level, s
       if element.tag == "text" { expect view.font_size(element) * view.scale >= 8 }
     }
 
-    // The panel, the words and the boxes for answers each have a place of their own.
-    paper = Frame { low: Vec2.zero(), high: view.extent }
-    frames = view.rest.map(element => view.frame(element))
-    for at, frame in frames {
-      expect paper.holds(frame)
-      expect not frames[..at].any(other => other.overlaps(frame))
+    expect_room_on_page(view)
+  }
+}
+
+test "the longest heading and the longest answer fit the page" {
+  (level, seed) = each((Level.medium, u64.max_value()), (Level.hard, u64(12103)))
+  for page in sheets(level, seed) { expect_room_on_page(View(page)) }
+}
+
+// No axle is driven at over 600 rpm, and the other way round a jammed loop can at most double that.
+test "the working has room for the longest speeds" {
+  speed = each("4799/4", "1199.75")
+  var view = View(key_sheet(Question(:hard, 2050), :fractions))
+  motion = "{speed} rpm anticlockwise"
+  for edit part in view.rest {
+    if part.classes.has("sum") { part.words = "{speed} × 40/36 =" }
+    if part.classes.has("step") and part.words.contains("rpm") { part.words = motion }
+    if part.classes.has("conclusion") {
+      part.words = "M can’t turn at {motion} and at {motion}, so nothing moves."
     }
+  }
+
+  expect_room_on_page(view)
+}
+
+// The panel, the words and the boxes for answers each have a place of their own.
+fn expect_room_on_page(view: View) {
+  paper = Frame { low: Vec2.zero(), high: view.extent }
+  frames = view.rest.map(element => view.frame(element))
+  for at, frame in frames {
+    expect paper.holds(frame)
+    expect not frames[..at].any(other => other.overlaps(frame))
   }
 }
 

@@ -22,6 +22,12 @@ add_paper() {
 add_paper --paper 1 --seed 2050 --level hard
 add_paper --paper 1 --seed 2050 --level hard --decimal
 
+# The longest headings and list, the longest answer, and the longest sums that were found.
+add_paper --paper 50 --seed 18446744073709551566 --level mixed
+add_paper --paper 1 --seed 12103 --level hard
+add_paper --paper 1 --seed 2137 --level hard
+add_paper --paper 1 --seed 2137 --level hard --decimal
+
 cat >> pages.html <<'END'
 <script>
 const faults = []
