@@ -14,6 +14,7 @@
 8. Each page of a paper has the very question that its number and level make alone, and the key's list, the full key and the marking all give that question's answer.
 9. A mark is given exactly when that part of my answer is right, with nothing rounded.
 10. `--decimal` changes no question or paper, not even the options that its pages show, and no mark or score.
+11. On every sheet, words keep clear of each other and stay on the page, in DejaVu Sans and in Liberation Sans.
 
 ## Other rules
 - Axles are lettered from the motor, A, to the bucket, leaving out I and O.

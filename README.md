@@ -10,7 +10,9 @@ The key marks every wheel's direction and speed, or outlines the loop that jams,
     tmp/wheel --out question.svg --key key.svg
     tmp/wheel --level hard --seed 7 > question.svg
 
-Open the files in a browser to read or print them. Each sheet shows its number and level. Give those as `--seed` and `--level` to make it again, or to get its key later.
+Open the files in a browser to read or print them. Words keep clear of each other and stay on the page in Liberation Sans, and in DejaVu Sans, which a browser may use if it lacks the fonts that the sheets name. No other font has been tried.
+
+Each sheet shows its number and level. Give those as `--seed` and `--level` to make it again, or to get its key later.
 
 | `--level` | The machine |
 |-|-|
@@ -91,7 +93,7 @@ The first two checks are proved to mean what's said here. The geometry in the th
 
 **Only tested:**
 - That the sheets show the machine and what was worked out. A separate reader (src/apprentice.tests) answers each question from its SVG alone. It has to agree with the key's answer, arrowheads, colors, speeds, outline and every line of its working, both in fractions and in decimals.
-- That the drawn teeth match their labels and don't overlap, that nothing hides a wheel, a number or the bucket, that arrows keep clear of belts, the rope and tags, that the ink shows, and that everything fits the page. The width of words is estimated, since the tests have no fonts. On a rare key, a tag does cover the tip of the motor's arrow (see REVIEWS.md).
+- That the drawn teeth match their labels and don't overlap, that nothing hides a wheel, a number or the bucket, that arrows keep clear of belts, the rope and tags, that the ink shows, and that everything fits the page. Words are measured by their letters' widths in Liberation Sans and DejaVu Sans, and the longest by Chromium too, if it's there. On a rare key, a tag does cover the tip of the motor's arrow (see REVIEWS.md).
 - That a blamed loop never doubles back, so it takes in no wheel that only leads to the jam.
 - That the three answers are about equally common, that a question has none of the key's marks, and that all questions have the same words outside their heading and picture.
 - That each level has its axles, loops and kinds of jam, and that a number keeps making the same machine. 600 questions and their keys are pinned byte for byte, and so are two papers with their keys and marking.

@@ -19,6 +19,9 @@ const halo_width = 12.0
 // How far an arrow's line keeps from other marks, which leaves a gap beside its barbs.
 const arrow_room = 9.0
 
+// This leaves room for the longest sum after the longest connection, even in DejaVu Sans.
+const sum_end = 620.0
+
 // `shapes` are what the marks add to the machine's own outline.
 data Marked { picture: Html, shapes: List<Capsule>, legend: Text }
 
@@ -48,8 +51,8 @@ fn write_working(edit page: Page, steps: Working) {
     page.skip(28)
     page.write("step", 24, row.axles)
     page.write("connection", 120, row.connection)
-    page.write("sum", 560, row.sum)
-    page.write(if row.is_clash { "step clash" } else { "step" }, 568, row.motion)
+    page.write("sum", sum_end, row.sum)
+    page.write(if row.is_clash { "step clash" } else { "step" }, sum_end + 8, row.motion)
   }
 
   page.skip(44)

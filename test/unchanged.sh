@@ -10,9 +10,9 @@ checksum() {
   done | cksum
 }
 
-[ "$(checksum easy)" = '892660298 8087778' ]
-[ "$(checksum medium)" = '3316063767 11634511' ]
-[ "$(checksum hard)" = '1630361879 17586882' ]
+[ "$(checksum easy)" = '3468705885 8087778' ]
+[ "$(checksum medium)" = '2111368105 11634511' ]
+[ "$(checksum hard)" = '3819389313 17586882' ]
 
 # The checksum of a paper, its key and the marks for giving one answer on every page.
 paper_checksum() {
@@ -23,5 +23,5 @@ paper_checksum() {
   cat paper.html key.html marks.txt | cksum
 }
 
-[ "$(paper_checksum mixed)" = '166046510 3133774' ]
-[ "$(paper_checksum hard)" = '2726870148 4358936' ]
+[ "$(paper_checksum mixed)" = '3799577858 3133774' ]
+[ "$(paper_checksum hard)" = '3422337816 4358936' ]
