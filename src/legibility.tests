@@ -97,6 +97,11 @@ test "an arrow isn't squeezed between the runs of a crossed belt" {
   expect_clear_arrows(View(key_sheet(Question(:easy, 1726), :fractions)))
 }
 
+test "the motor's arrow is whole where axle A is hemmed in" {
+  (level, seed) = each((Level.hard, 509552), (Level.medium, 81659))
+  expect_clear_arrows(View(key_sheet(Question(level, u64(seed)), each(Notation.all))))
+}
+
 // Belts are as dark as arrows, so a head that's on one can hardly be told from a tail.
 fn expect_clear_arrows(view: View) {
   cords = cord_dots(view)
