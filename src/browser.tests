@@ -185,6 +185,10 @@ pub fn Frame.overlaps(self, other: Frame) -> Bool {
 
 pub fn Frame.nearest(self, point: Vec2<F64>) -> Vec2<F64> { point.max(@low).min(@high) }
 
+pub fn Frame.distance(self, other: Frame) -> F64 {
+  (@low - other.high).max(other.low - @high).max(Vec2.zero()).length()
+}
+
 // The upright rectangle around an element.
 pub fn View.frame(self, element: Element) -> Frame {
   if element.tag == "text" { return @text_frame(element) }

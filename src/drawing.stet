@@ -3,7 +3,7 @@ import markup
 import math { pi, tau }
 import ./layout { Face, bucket_radius, center, drum_radius, hub_radius, pixels }
 import ./machine { Axle, Belt, Machine, Seat, Side, radius }
-import ./shapes { Capsule, Vec, arc, bearing, disc, polar, vec }
+import ./shapes { Arrow, Capsule, Vec, arc, bearing, disc, polar, vec }
 import ./svg
 import ./teeth
 import ./train { driver }
@@ -134,13 +134,16 @@ fn size_label(machine: Machine, seat: Seat) -> Html {
   svg.text("size", label_place(machine, seat), words)
 }
 
-fn motor_sign(machine: Machine) -> Html {
-  sign = layout.motor_sign(machine)
-  middle = sign.label.middle()
+pub fn motor_arrow(machine: Machine) -> Arrow {
   sweep = layout.motor_sweep * F64(machine.rpm.sign())
-  around = disc(center(machine.axles[driver]), sign.arrow_radius)
+  around = disc(center(machine.axles[driver]), layout.motor_sign(machine).arrow_radius)
+  shapes.curved_arrow(around, pi - sweep, pi + sweep, 18)
+}
+
+fn motor_sign(machine: Machine) -> Html {
+  middle = layout.motor_sign(machine).label.middle()
   Html.join([
-    svg.curved_arrow("motor", around, pi - sweep, pi + sweep, 18),
+    svg.arrow("motor", motor_arrow(machine)),
     svg.text("motor", middle - vec(0, 11), "motor"),
     svg.text("motor rpm", middle + vec(0, 11), "{machine.rpm.abs()} rpm"),
   ])

@@ -6,7 +6,7 @@ import ./fraction { Notation }
 import ./layout { outline }
 import ./machine { Machine, Seat }
 import ./question { Question }
-import ./shapes { Capsule, arc, disc, pill, polar, vec }
+import ./shapes { Arrow, Capsule, arc, disc, pill, polar, vec }
 import ./sheet { Page }
 import ./svg
 import ./train { Speed }
@@ -61,16 +61,19 @@ fn write_working(edit page: Page, steps: Working) {
 
 fn mark_wheels(machine: Machine, speeds: [Speed], notation: Notation) -> Marked {
   var picture = drawing.draw(machine, speeds.map(speed => "{direction(speed)}"))
-  for seat in machine.seats() { picture.add(turn_arrow(machine, seat, speeds[seat.axle])) }
+  arrows = machine.seats().map(seat => turn_arrow(machine, seat, speeds[seat.axle]))
+  for arrow in arrows { picture.add(svg.arrow("turn", arrow)) }
 
+  var spared = never_covered(machine, arrows)
   var tags = List<Capsule>()
   for axle, speed in speeds {
     words = "{letter(axle)}: {speed.abs().written(notation)}"
-    tag = place_tag(machine, axle, 16 + 8 * F64(words.size), tags)
+    tag = place_tag(machine, axle, 16 + 8 * F64(words.size), tags, spared)
     frame = shapes.bounds([tag])
     picture.add(svg.box("tag {direction(speed)}", frame.low, frame.extent(), tag.radius))
     picture.add(svg.text("speed", tag.middle(), words))
     tags.push(tag)
+    spared.push(tag.grown(2))
   }
 
   legend = "Blue wheels turn clockwise, and orange ones anticlockwise. Each tag gives an axle’s speed in rpm."
@@ -85,7 +88,7 @@ fn elbow_room(shape: Capsule, obstacles: [Capsule], enough: F64) -> F64 {
 }
 
 // An arrow on a wheel's face. It's opposite the label, or as near to that as belts and rope allow.
-fn turn_arrow(machine: Machine, seat: Seat, speed: Speed) -> Html {
+fn turn_arrow(machine: Machine, seat: Seat, speed: Speed) -> Arrow {
   face = layout.face(machine, seat)
   track = disc(face.center, face.middle())
   sweep = min(28 / track.radius, 1.1) * F64(speed.top.sign())
@@ -100,18 +103,47 @@ fn turn_arrow(machine: Machine, seat: Seat, speed: Speed) -> Html {
   })
 
   middle = label_angle + (best else panic("there are turns"))
-  svg.curved_arrow("turn", track, middle - sweep, middle + sweep, 11)
+  shapes.curved_arrow(track, middle - sweep, middle + sweep, 11)
+}
+
+// All that a tag has to keep off, which leaves it the teeth, the belts and the rope. Each shape has
+// room for the width of its lines, or for its words in DejaVu Sans.
+fn never_covered(machine: Machine, turn_arrows: [Arrow]) -> List<Capsule> {
+  var all = drawing.motor_arrow(machine).outline(3)
+  all.push(pill(layout.motor_sign(machine).label.middle(), 116, 52))
+  for arrow in turn_arrows { all += arrow.outline(2) }
+  for seat in machine.seats() {
+    face = layout.face(machine, seat)
+    all.push(disc(face.center, face.outer))
+    all.push(disc(face.center, face.inner + 2))
+    all.push(pill(drawing.label_place(machine, seat), 38, 16))
+  }
+
+  if machine.rope is some(side) { all.push(layout.hoist(machine, side).bucket.grown(2)) }
+  all
 }
 
 // Puts a tag on a wheel's rim, where it has the most room. In a crowd it covers teeth, and not
 // words or the bucket.
-fn place_tag(machine: Machine, axle: Size, width: F64, tags: [Capsule]) -> Capsule {
+fn place_tag(
+  machine: Machine,
+  axle: Size,
+  width: F64,
+  tags: [Capsule],
+  spared: [Capsule],
+) -> Capsule {
+  // However crowded the key is, a tag overlaps nothing that's spared, but the rim of its own
+  // pulley.
+  claim every shape in spared {
+    shape == outline(machine.axles[axle]) or shape.gap(result) >= 0
+  }
+
   wheel = outline(machine.axles[axle])
   obstacles = layout.all_shapes(machine).filter(shape => shape != wheel) + tags
   labels = machine.seats().map(seat => layout.label_shape(drawing.label_place(machine, seat)))
   hubs = machine.axles.map(other => disc(layout.center(other), layout.hub_radius))
-  var spared = labels + hubs + tags + [layout.motor_sign(machine).label]
-  if machine.rope is some(side) { spared.push(layout.hoist(machine, side).bucket) }
+  var marks = labels + hubs + tags + [layout.motor_sign(machine).label]
+  if machine.rope is some(side) { marks.push(layout.hoist(machine, side).bucket) }
 
   places = List.filled_by(48, step => {
     outward = polar(1, F64(step) * tau / 48 - pi / 2)
@@ -119,7 +151,7 @@ fn place_tag(machine: Machine, axle: Size, width: F64, tags: [Capsule]) -> Capsu
     pill(wheel.from + outward * (wheel.radius + 8) + shift, width, tag_height)
   })
 
-  places.min_by(place => (-elbow_room(place, spared, 2), -elbow_room(place, obstacles, 40)))
+  places.min_by(place => (-elbow_room(place, marks, 2), -elbow_room(place, obstacles, 40)))
     else panic("there are places")
 }
 

@@ -113,6 +113,70 @@ fn expect_clear_arrows(view: View) {
   }
 }
 
+test "a tag covers only teeth, belts, the rope and its own rim" (level: Level, seed: u64) {
+  question = Question(level, seed)
+  for notation in Notation.all { expect_harmless_tags(key_sheet(question, notation)) }
+}
+
+test "so does a tag on a crowded key" {
+  (level, seed) = each(
+    (Level.hard, 509552),  // beside the motor's arrowhead
+    (Level.medium, 81659),
+    (Level.hard, 12598),    // beside its tail
+    (Level.medium, 79918),  // beside a size
+    (Level.hard, 23795),    // beside the bucket
+    (Level.hard, 583),      // among gears
+    (Level.hard, 6752),     // with no room on its rim
+    (Level.hard, 38126),
+  )
+  expect_harmless_tags(key_sheet(Question(level, u64(seed)), each(Notation.all)))
+}
+
+// A tag has round ends, so it's all that's within half its height of this level line.
+fn spine(tag: Element) -> Frame {
+  half = Vec2 { x: 1.0, y: 1.0 } * half_height(tag)
+  Frame { low: tag.points[0] + half, high: tag.points[1] - half }
+}
+
+fn half_height(tag: Element) -> F64 { (tag.points[1].y - tag.points[0].y) / 2 }
+
+fn expect_harmless_tags(page: Str) {
+  view = View(page)
+  for at, tag in view.picture {
+    if not tag.classes.has("tag") { continue }
+    axle = view.picture[at + 1].words.cut(':').0
+    hub = elements(page, "letter").first_where(letter => letter.words == axle) else panic("no axle")
+    for other, part in view.picture {
+      if other == at or other == at + 1 { continue }
+      if part.is_any(["belt", "belt-edge", "wrap", "rope", "twist"]) { continue }
+
+      // A tag sits on its own pulley's rim, no deeper than it would among a gear's teeth.
+      is_own_rim = part.is_any(["pulley", "groove"]) and part.points[0] == hub.points[0]
+      allowed = if is_own_rim { 13.5 } else { 0.0 }
+
+      // A sheet's lengths are rounded to hundredths.
+      expect distance_to_ink(view, spine(tag), part) + allowed >= half_height(tag) - 0.02
+    }
+  }
+}
+
+// A wheel counts up to the roots of its teeth, and a line as wide as it's drawn.
+fn distance_to_ink(view: View, from: Frame, part: Element) -> F64 {
+  if part.tag == "text" { return from.distance(view.frame(part)) }
+  if part.classes.has("tag") { return from.distance(spine(part)) - half_height(part) }
+  if part.is_any(["gear", "pulley"]) {
+    center = Vec2 { x: part.points.sum(point => point.x), y: part.points.sum(point => point.y) }
+      / F64(part.points.size)
+    root = part.radius + (part.points[0] - center).length()
+    return (from.nearest(center) - center).length() - root
+  }
+
+  path = if part.tag == "polyline" { part.points } else { part.points + [part.points[0]] }
+  gaps = Element { ..part, points: path }.dots().map(dot => (from.nearest(dot) - dot).length())
+  line_width = view.style(part, "stroke-width")?.to_float() else panic("a line has no width")
+  (gaps.min_by(gap => gap) else panic("a line has dots")) - part.radius - line_width / 2
+}
+
 test "nothing hides a wheel, a belt or the bucket" (level: Level, seed: u64) {
   for page in sheets(level, seed) {
     expect_back_to_front(View(page))

@@ -20,6 +20,10 @@ pub fn pill(center: Vec, width: F64, height: F64) -> Capsule {
 
 pub fn Capsule.middle(self) -> Vec { @from.mix(@to, 0.5) }
 
+pub fn Capsule.grown(self, by_radius: F64) -> Capsule {
+  Capsule { ..self, radius: @radius + by_radius }
+}
+
 // The clear space between two capsules, which is negative if they overlap.
 pub fn Capsule.gap(self, other: Capsule) -> F64 {
   between = if @separates_ends(other) and other.separates_ends(self) {
@@ -53,6 +57,23 @@ pub fn arc(around: Capsule, from: F64, to: F64) -> List<Vec> {
     33,
     step => around.from + polar(around.radius, from + (to - from) * F64(step) / 32),
   )
+}
+
+pub data Arrow { shaft: List<Vec>, head: List<Vec> }
+
+// An arrow along the rim of a disc, from one angle to another, with a head that's `head` long.
+pub fn curved_arrow(around: Capsule, from: F64, to: F64, head: F64) -> Arrow {
+  neck = to - (if to > from { head } else { -head }) / around.radius
+  base = around.from + polar(around.radius, neck)
+  barb = polar(head * 0.45, neck)
+  tip = around.from + polar(around.radius, to)
+  Arrow { shaft: arc(around, from, neck), head: [tip, base + barb, base - barb] }
+}
+
+// All that's within `radius` of its shaft, or of the edges of its head.
+pub fn Arrow.outline(self, radius: F64) -> List<Capsule> {
+  path = @shaft + @head + [@head[0]]
+  List.filled_by(path.size - 1, at => Capsule { from: path[at], to: path[at + 1], radius })
 }
 
 pub data Bounds { low: Vec, high: Vec }

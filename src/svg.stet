@@ -1,6 +1,6 @@
 // The few SVG elements that the sheets use. Their colors and fonts are in style.html, by class.
 import markup
-import ./shapes { Capsule, Vec, arc, polar }
+import ./shapes { Arrow, Capsule, Vec }
 
 fn short(length: F64) -> F64 { (length * 100).round() / 100 }
 
@@ -36,16 +36,8 @@ pub fn text(class: Str, at: Vec, words: Str) -> Html {
   "<text class='{class}' x='{short(at.x)}' y='{short(at.y)}' dy='.35em'>{words}</text>\n"
 }
 
-// An arrow along the rim of a disc, from one angle to another, with a head that's `head` long.
-pub fn curved_arrow(class: Str, around: Capsule, from: F64, to: F64, head: F64) -> Html {
-  neck = to - (if to > from { head } else { -head }) / around.radius
-  base = around.from + polar(around.radius, neck)
-  barb = polar(head * 0.45, neck)
-  tip = around.from + polar(around.radius, to)
-  Html.join([
-    line("{class} shaft", arc(around, from, neck)),
-    polygon("{class} head", [tip, base + barb, base - barb]),
-  ])
+pub fn arrow(class: Str, shape: Arrow) -> Html {
+  Html.join([line("{class} shaft", shape.shaft), polygon("{class} head", shape.head)])
 }
 
 pub fn moved(content: Html, offset: Vec, scale: F64) -> Html {
