@@ -15,13 +15,14 @@
 9. A mark is given exactly when that part of my answer is right, with nothing rounded.
 10. `--decimal` changes no question or paper, not even the options that its pages show, and no mark or score.
 11. On every sheet, words keep clear of each other and stay on the page, in DejaVu Sans and in Liberation Sans.
+12. No tag covers any part of an arrow. Apart from the rim that it sits on, a tag may cover some teeth, or a short piece of a belt or the rope, and nothing else.
 
 ## Other rules
 - Axles are lettered from the motor, A, to the bucket, leaving out I and O.
 - Every machine has a mesh, a belt and a shared axle, and no mesh or belt joins two wheels of one size.
 - Two gears never share an axle. A shared axle carries a gear and a pulley, or two pulleys.
 - In a machine that turns, every axle makes between 4 and 600 turns a minute.
-- On a crowded key, a speed's tag may cover some teeth, or a short piece of a belt or the rope.
+- A speed's tag sits on its wheel's rim. Where that has no room, as on about 1 `hard` key in 2,000, it takes the nearest free place.
 - A loop whose directions agree but whose speeds don't is jammed, since belts never slip. A jammed machine's speed is 0.
 - `--out` and `--key` replace existing files, and may not name the same one. Without `--out`, `--key` may not name the place that standard output goes.
 - The key is saved first, and it stays if the question or the paper then can't be written.

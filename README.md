@@ -84,23 +84,24 @@ Those two start from a line that's already split into its word and its numbers. 
 
 The proofs cover what's worked out, and not how it's shown. None says that a sheet's shapes and words show the machine and its answer truly, that the command follows your options and sends each sheet to the right place, or that making a question ends without a crash.
 
-**Checked on every run.** It's proved that no question skips these checks:
+**Checked on every run.** It's proved that no question or tag skips these checks:
 - The loop that's blamed for a jam is made of the machine's own connections, is driven by the motor, and comes back to its first axle with a different motion. If this check fails, the command stops with no sheet.
 - The speeds of a machine that turns, and those on the way round a jammed loop, are whole, or at `hard` no finer than quarters. In a machine that turns, they're between 4 and 600 rpm. A machine that fails is thrown away.
 - Meshed gears sit at the right distance with their teeth in step, and other wheels stand clearly apart. The straight runs of belts, the rope and the bucket keep clear of each other and of other axles' wheels, and every size has room to be printed. A machine that fails is thrown away.
+- A key's tag keeps off arrows, words, other tags, the bucket and the wheels, apart from their teeth and the rim that it sits on. A place that fails is passed over, so a wheel that's hemmed in may have its tag a little way off.
 
-The first two checks are proved to mean what's said here. The geometry in the third is only tested.
+The first two checks are proved to mean what's said here. The geometry in the other two is only tested, and so is the list of what a tag keeps off, including the tags before it.
 
 **Only tested:**
 - That the sheets show the machine and what was worked out. A separate reader (src/apprentice.tests) answers each question from its SVG alone. It has to agree with the key's answer, arrowheads, colors, speeds, outline and every line of its working, both in fractions and in decimals.
-- That the drawn teeth match their labels and don't overlap, that nothing hides a wheel, a number or the bucket, that arrows keep clear of belts, the rope and tags, that the ink shows, and that everything fits the page. Words are measured by their letters' widths in Liberation Sans and DejaVu Sans, and the longest by Chromium too, if it's there. On a rare key, a tag does cover the tip of the motor's arrow (see REVIEWS.md).
+- That the drawn teeth match their labels and don't overlap, that nothing hides a wheel, a number or the bucket, that arrows keep clear of belts, the rope and tags, that the ink shows, and that everything fits the page. Words are measured by their letters' widths in Liberation Sans and DejaVu Sans, and the longest by Chromium too, if it's there.
 - That a blamed loop never doubles back, so it takes in no wheel that only leads to the jam.
 - That the three answers are about equally common, that a question has none of the key's marks, and that all questions have the same words outside their heading and picture.
 - That each level has its axles, loops and kinds of jam, and that a number keeps making the same machine. 600 questions and their keys are pinned byte for byte, and so are two papers with their keys and marking.
 - That a paper's pages hold the single sheets unchanged, under the right headings, and that the key's list and the marking agree with the separate reader.
 - That a paper and its key print on the right number of pages, on A4 and Letter. Only Chromium is tried, and the test is skipped without it.
 - That `--decimal` changes no question, paper or mark, and that the answers it prints earn full marks.
-- That the search for a machine ends, and that the command follows its options and saves the right files.
+- That the searches for a machine and for a tag's place end, and that the command follows its options and saves the right files.
 
 ## The code
 

@@ -123,8 +123,7 @@ fn never_covered(machine: Machine, turn_arrows: [Arrow]) -> List<Capsule> {
   all
 }
 
-// Puts a tag on a wheel's rim, where it has the most room. In a crowd it covers teeth, and not
-// words or the bucket.
+// Puts a tag on its wheel's rim, where it has the most room, or else as near to the rim as it can.
 fn place_tag(
   machine: Machine,
   axle: Size,
@@ -132,27 +131,32 @@ fn place_tag(
   tags: [Capsule],
   spared: [Capsule],
 ) -> Capsule {
-  // However crowded the key is, a tag overlaps nothing that's spared, but the rim of its own
-  // pulley.
+  // However crowded the key is, a tag overlaps nothing that's spared, but its own pulley's rim.
   claim every shape in spared {
     shape == outline(machine.axles[axle]) or shape.gap(result) >= 0
   }
 
   wheel = outline(machine.axles[axle])
   obstacles = layout.all_shapes(machine).filter(shape => shape != wheel) + tags
-  labels = machine.seats().map(seat => layout.label_shape(drawing.label_place(machine, seat)))
-  hubs = machine.axles.map(other => disc(layout.center(other), layout.hub_radius))
-  var marks = labels + hubs + tags + [layout.motor_sign(machine).label]
-  if machine.rope is some(side) { marks.push(layout.hoist(machine, side).bucket) }
+  var places = places_around(wheel.grown(8), width, 48), reach = 4.0
+  loop {
+    for place in places.sorted_by(place => -elbow_room(place, obstacles, 40)) {
+      if spared.all(shape => shape == wheel or shape.gap(place) >= 0) { return place }
+    }
 
-  places = List.filled_by(48, step => {
-    outward = polar(1, F64(step) * tau / 48 - pi / 2)
+    // In a crowd, it looks more closely, from deep among the teeth outward.
+    places = places_around(wheel.grown(reach), width, 192)
+    reach += 2
+  }
+}
+
+// Tags that stand out from a disc, clockwise from its top.
+fn places_around(ring: Capsule, width: F64, count: Size) -> List<Capsule> {
+  List.filled_by(count, step => {
+    outward = polar(1, F64(step) * tau / F64(count) - pi / 2)
     shift = vec(outward.x * (width - tag_height) / 2, 0)
-    pill(wheel.from + outward * (wheel.radius + 8) + shift, width, tag_height)
+    pill(ring.from + outward * ring.radius + shift, width, tag_height)
   })
-
-  places.min_by(place => (-elbow_room(place, marks, 2), -elbow_room(place, obstacles, 40)))
-    else panic("there are places")
 }
 
 fn outline_loop(machine: Machine, jam: Jam) -> Marked {
@@ -163,11 +167,9 @@ fn outline_loop(machine: Machine, jam: Jam) -> Marked {
   }
 
   // The pale shapes cover the dark ones, apart from an edge around the whole loop.
-  edges = parts.map(part => Capsule { ..part, radius: part.radius + halo_width })
+  edges = parts.map(part => part.grown(halo_width))
   var picture = Html.join(edges.map(edge => svg.capsule("halo-edge", edge)))
-  for edge in edges {
-    picture.add(svg.capsule("halo", Capsule { ..edge, radius: edge.radius - 4 }))
-  }
+  for edge in edges { picture.add(svg.capsule("halo", edge.grown(-4))) }
 
   var tints = List<Text>.filled(machine.axles.size, "idle")
   for link in jam.round { tints[link.from] = "jammed" }
