@@ -82,6 +82,7 @@ fn expect_clear_writing(view: View) {
 }
 
 fn covers(view: View, part: Element, frame: Frame) -> Bool {
+  if part.classes.has("tag") { return spine(part).distance(frame) < half_height(part) }
   match part.tag {
     "circle" => (frame.nearest(part.points[0]) - part.points[0]).length() < part.radius
     "polyline" => part.dots().any(dot => frame.nearest(dot) == dot)
@@ -102,14 +103,21 @@ test "the motor's arrow is whole where axle A is hemmed in" {
   expect_clear_arrows(View(key_sheet(Question(level, u64(seed)), each(Notation.all))))
 }
 
+test "an arrow or a size may come right up to a tag's round end" {
+  view = View(key_sheet(Question(:hard, each(19783, 23098)), :fractions))
+  expect_clear_arrows(view)
+  expect_clear_writing(view)
+}
+
 // Belts are as dark as arrows, so a head that's on one can hardly be told from a tail.
 fn expect_clear_arrows(view: View) {
   cords = cord_dots(view)
-  tags = view.picture.filter(part => part.classes.has("tag")).map(tag => view.frame(tag))
+  tags = view.picture.filter(part => part.classes.has("tag"))
   for part in view.picture {
     if not part.is_any(["head", "shaft"]) { continue }
     expect part.dots().all(dot => cords.all(cord => (cord - dot).length() >= 5))
-    expect not tags.any(tag => part.dots().any(dot => tag.nearest(dot) == dot))
+    expect not tags.any(tag => part.dots()
+      .any(dot => covers(view, tag, Frame { low: dot, high: dot })))
   }
 }
 
