@@ -32,7 +32,13 @@ It exits with 1 if it can't read or write a file, and with 2 for a wrong command
 
 A paper has 1 to 50 questions, whose numbers count up from `--seed`. Print it from a browser, on A4 or Letter. Each page has one question, and the options that make the paper again. The key lists all the answers on its first page, and then has a page for each question's full key.
 
-Papers print upright, so the print on a `hard` page is small: on A4, its tooth counts and pulley sizes are usually in type of about 5 points (1.8 mm), and can be as small as 4.6.
+Papers and their keys print upright, so the print can be small, above all at `medium` and `hard`. These are the sizes of the type for tooth counts and pulley sizes on A4, in points, over 100,000 numbers at each level. 5 points is 1.8 mm.
+
+| Level | Usual, on a page or its key | Smallest found on a page | Smallest found on a key |
+|-|-|-|-|
+| `easy` | about 7 | 4.96 | 4.94 |
+| `medium` | about 6 | 4.65 | 4.48 (number 507250) |
+| `hard` | about 5 | 4.65 | 4.37 (number 562015) |
 
 `--level mixed` is only for papers. It runs easy, medium and then hard, in equal shares, with any extras going to the easier levels.
 
