@@ -1,7 +1,7 @@
 # Notes
 
 ## Open questions
-- **How should `--decimal` write a third?** No decimal equals 125/3. Printing `41.67` would break rules 2 and 4, and by rule 9 the key's own answer would then lose a mark. So for now, a speed that two places can't give exactly stays a fraction. About 4 `hard` keys in 10 have one, and in 1 in 13 it's the answer. A key could show both, as in `125/3 (about 41.67)`, though that's long for a tag.
+- **May a tag overlap the edge of its own pulley?** A tag may cover teeth, a belt or the rope "and nothing else", but every tag sits on its own wheel's rim, and a pulley has no teeth. There it covers up to about 10 pixels of the pulley's blank edge. That's allowed for now, since moving those tags would change about 1 key in 4 that isn't crowded at all.
 
 ## Rules that must always hold
 1. Gears that appear to touch count as meshed, and no others do.
@@ -27,7 +27,7 @@
 - `--out` and `--key` replace existing files, and may not name the same one. Without `--out`, `--key` may not name the place that standard output goes.
 - The key is saved first, and it stays if the question or the paper then can't be written.
 - Papers and their keys print upright. A full key that's too tall for its page is shrunk to fit.
-- `--decimal` writes the worked-out speeds of a key or a marking with at most two places and no trailing zeros, wherever that's exact. Ratios of sizes stay as they are. It needs `--key` or `--mark`.
+- `--decimal` writes the worked-out speeds of a key or a marking with at most two places and no trailing zeros, wherever that's exact. A third stays an exact fraction, with no rounded figure beside it. Ratios of sizes stay as they are. It needs `--key` or `--mark`.
 - The options on a paper's key are those on the paper, so they leave out `--decimal` too.
 - In a file of answers, extra spaces and tabs may go around a line's parts, and not inside a fraction or a decimal, so `27 / 2` is malformed.
 - In a file of answers, `40rpm`, leading zeros, `12 3/2` and a UTF-8 byte-order mark are accepted. `.5`, `5.`, `1,000`, `1.5/2` and `rpm` with no speed are malformed.
