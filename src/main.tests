@@ -219,9 +219,10 @@ test "marking needs a level, whether or not the answers can be read" with scenar
 }
 
 test "right answers get full marks or a refusal, whichever of a page's options are forgotten" (
+  difficulty: Difficulty,
   seed: u32,
 ) with scenarios {
-  practice = Paper(each(Difficulty.all), seed, 2)
+  practice = Paper(difficulty, seed, 2)
   printed = question_booklet(practice).cut_text("<code>").1 else panic("a page has no options")
   var given = "", forgotten = List<Text>()
   for option in printed.cut('<').0.words().list().chunks(2) {
