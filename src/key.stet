@@ -81,8 +81,8 @@ fn mark_wheels(machine: Machine, speeds: [Speed], notation: Notation) -> Marked 
 }
 
 // The gap between a shape and the nearest obstacle, up to the point where more doesn't help.
-fn elbow_room(shape: Capsule, obstacles: [Capsule], enough: F64) -> F64 {
-  var room = enough
+fn elbow_room(shape: Capsule, obstacles: [Capsule]) -> F64 {
+  var room = 40.0
   for obstacle in obstacles { room = min(room, obstacle.gap(shape)) }
   room
 }
@@ -140,7 +140,7 @@ fn place_tag(
   obstacles = layout.all_shapes(machine).filter(shape => shape != wheel) + tags
   var places = places_around(wheel.grown(8), width, 48), reach = 4.0
   loop {
-    for place in places.sorted_by(place => -elbow_room(place, obstacles, 40)) {
+    for place in places.sorted_by(place => -elbow_room(place, obstacles)) {
       if spared.all(shape => shape == wheel or shape.gap(place) >= 0) { return place }
     }
 
