@@ -90,13 +90,14 @@ Those two start from a line that's already split into its word and its numbers. 
 
 The proofs cover what's worked out, and not how it's shown. None says that a sheet's shapes and words show the machine and its answer truly, that the command follows your options and sends each sheet to the right place, or that making a question ends without a crash.
 
-**Checked on every run.** It's proved that no question or tag skips these checks:
+**Checked on every run.** It's proved that no question skips these checks:
 - The loop that's blamed for a jam is made of the machine's own connections, is driven by the motor, and comes back to its first axle with a different motion. If this check fails, the command stops with no sheet.
 - The speeds of a machine that turns, and those on the way round a jammed loop, are whole, or at `hard` no finer than quarters. In a machine that turns, they're between 4 and 600 rpm. A machine that fails is thrown away.
 - Meshed gears sit at the right distance with their teeth in step, and other wheels stand clearly apart. The straight runs of belts, the rope and the bucket keep clear of each other and of other axles' wheels, and every size has room to be printed. A machine that fails is thrown away.
-- A key's tag keeps off arrows, words, other tags, the bucket and the wheels, apart from their teeth and the rim that it sits on. A place that fails is passed over, so a wheel that's hemmed in may have its tag a little way off.
 
-The first two checks are proved to mean what's said here. The geometry in the other two is only tested, and so is the list of what a tag keeps off, including the tags before it.
+The first two checks are proved to mean what's said here. The geometry in the third is only tested.
+
+Each place for a key's tag is checked too, against a list of shapes to keep off, and it's proved that the search never returns one that fails. So a wheel that's hemmed in may have its tag a little way off. That the list has every arrow, word and other tag, the bucket and the wheels' bodies, as they're drawn, is only tested.
 
 **Only tested:**
 - That the sheets show the machine and what was worked out. A separate reader (src/apprentice.tests) answers each question from its SVG alone. It has to agree with the key's answer, arrowheads, colors, speeds, outline and every line of its working, both in fractions and in decimals.
