@@ -1,7 +1,9 @@
-// A question for each kind of key, since a few generated ones may well miss a kind.
+// Questions that a few generated ones may well miss.
+import ./levels { Level }
 import ./machine { Side }
 import ./question { Outcome, Question }
 
+// The kinds of key.
 pub type Case = moves(Outcome, rope: Side) | jammed_ring | jammed_belt(is_followed_backward: Bool)
 
 pub const all: List<Case> = [
@@ -34,3 +36,18 @@ fn Case.fits(self, candidate: Question) -> Bool {
     else => false
   }
 }
+
+// The levels and numbers of rare keys on which a tag is short of room.
+pub const crowded: List<(Level, u64)> = [
+  (:hard, 509552),   // beside the motor's arrowhead
+  (:medium, 81659),  // the same
+  (:hard, 12598),    // beside that arrow's tail
+  (:hard, 19783),    // with an arrow right up to its round end
+  (:hard, 23098),    // with a size right up to its round end
+  (:medium, 79918),  // beside a size
+  (:hard, 670),      // beside the bucket
+  (:hard, 23795),    // the same
+  (:hard, 583),      // among gears
+  (:hard, 6752),     // with no room on its rim
+  (:hard, 38126),    // the same
+]

@@ -13,12 +13,9 @@ test "each kind of key agrees with the apprentice" {
   expect_agreement(each(cases.all).question(), :fractions)
 }
 
-test "a wheel that's hemmed in still gets a tag that hides no number" {
-  expect_agreement(Question(:hard, 583), each(Notation.all))
-}
-
-test "a wheel with no room on its rim has its tag close by" {
-  expect_agreement(Question(:hard, each(6752, 38126)), each(Notation.all))
+test "a crowded key agrees with the apprentice" {
+  (level, seed) = each(cases.crowded)
+  expect_agreement(Question(level, seed), each(Notation.all))
 }
 
 test "a key with halves, quarters or thirds agrees with the apprentice in decimals" {

@@ -98,17 +98,6 @@ test "an arrow isn't squeezed between the runs of a crossed belt" {
   expect_clear_arrows(View(key_sheet(Question(:easy, 1726), :fractions)))
 }
 
-test "the motor's arrow is whole where axle A is hemmed in" {
-  (level, seed) = each((Level.hard, 509552), (Level.medium, 81659))
-  expect_clear_arrows(View(key_sheet(Question(level, u64(seed)), each(Notation.all))))
-}
-
-test "an arrow or a size may come right up to a tag's round end" {
-  view = View(key_sheet(Question(:hard, each(19783, 23098)), :fractions))
-  expect_clear_arrows(view)
-  expect_clear_writing(view)
-}
-
 // Belts are as dark as arrows, so a head that's on one can hardly be told from a tail.
 fn expect_clear_arrows(view: View) {
   cords = cord_dots(view)
@@ -126,18 +115,9 @@ test "a tag covers only teeth, belts, the rope and its own rim" (level: Level, s
   for notation in Notation.all { expect_harmless_tags(key_sheet(question, notation)) }
 }
 
-test "so does a tag on a crowded key" {
-  (level, seed) = each(
-    (Level.hard, 509552),  // beside the motor's arrowhead
-    (Level.medium, 81659),
-    (Level.hard, 12598),    // beside its tail
-    (Level.medium, 79918),  // beside a size
-    (Level.hard, 23795),    // beside the bucket
-    (Level.hard, 583),      // among gears
-    (Level.hard, 6752),     // with no room on its rim
-    (Level.hard, 38126),
-  )
-  expect_harmless_tags(key_sheet(Question(level, u64(seed)), each(Notation.all)))
+test "a tag that's short of room covers no more than any other may" {
+  (level, seed) = each(cases.crowded)
+  expect_harmless_tags(key_sheet(Question(level, seed), each(Notation.all)))
 }
 
 // A tag has round ends, so it's all that's within half its height of this level line.
@@ -192,10 +172,6 @@ test "nothing hides a wheel, a belt or the bucket" (level: Level, seed: u64) {
   }
 }
 
-test "a tag that's short of room still keeps off the bucket" {
-  expect_clear_bucket(key_sheet(Question(:hard, 670), each(Notation.all)))
-}
-
 // Each part is drawn after those that could otherwise cover it.
 fn expect_back_to_front(view: View) {
   for at, part in view.picture {
@@ -222,6 +198,14 @@ fn expect_clear_bucket(page: Str) {
     expect wheels.all(wheel => wheel.beyond_rim(frame.nearest(wheel.center)) > 0)
     expect not others.any(other => covers(view, other, frame))
   }
+}
+
+test "a crowded key's words, arrows and bucket are clear" {
+  (level, seed) = each(cases.crowded)
+  page = key_sheet(Question(level, seed), each(Notation.all))
+  expect_clear_writing(View(page))
+  expect_clear_arrows(View(page))
+  expect_clear_bucket(page)
 }
 
 test "a belt goes round the far side of its pulleys, and over no other axle's wheel" (
