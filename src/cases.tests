@@ -47,6 +47,7 @@ pub const crowded: List<(Level, u64)> = [
   (:medium, 79918),  // beside a size
   (:hard, 670),      // beside the bucket
   (:hard, 23795),    // the same
+  (:hard, 23501),    // under the bucket's sloping side
   (:hard, 583),      // among gears
   (:hard, 6752),     // with no room on its rim
   (:hard, 38126),    // the same

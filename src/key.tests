@@ -54,15 +54,6 @@ fn expect_marks(key: Str, wheels: [Wheel], speeds: Map<Text, Ratio>, in_decimals
     expect own.map(arrow => arrow.sense(wheel.center)) == [speed.top.sign()]
     expect tags.any(tag => tag.words == "{wheel.axle}: {speed.figure(in_decimals)}")
   }
-
-  // No tag covers another, or a wheel's size. A letter is about 8 pixels wide.
-  labels = tags + elements(key, "size")
-  for at, tag in tags {
-    for label in labels[at + 1..] {
-      apart = (tag.points[0] - label.points[0]).abs()
-      expect apart.y >= 16 or apart.x >= 4 * F64(tag.words.size + label.words.char_count())
-    }
-  }
 }
 
 // Each wheel has the color that the legend gives its direction, and so does its tag. That's on its

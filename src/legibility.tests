@@ -1,4 +1,5 @@
 // Both sheets can be read. These go by what's drawn, and not by the shapes that `flaws` checked.
+// What a key's tags cover is measured in tags.tests.
 import vectors { Vec2 }
 import ./apprentice
 import ./browser { Element, Frame, View, elements }
@@ -75,14 +76,13 @@ fn expect_clear_writing(view: View) {
     // A belt or a rope would spoil words even from behind, unless they're on a tag that covers it.
     if not text.classes.has("speed") { expect cords.all(dot => frame.nearest(dot) != dot) }
     expect view.picture[at + 1..]
-        .filter(later => covers(view, later, frame))
+        .filter(later => not later.classes.has("tag") and covers(view, later, frame))
         .map(later => later.classes)
       == []
   }
 }
 
 fn covers(view: View, part: Element, frame: Frame) -> Bool {
-  if part.classes.has("tag") { return spine(part).distance(frame) < half_height(part) }
   match part.tag {
     "circle" => (frame.nearest(part.points[0]) - part.points[0]).length() < part.radius
     "polyline" => part.dots().any(dot => frame.nearest(dot) == dot)
@@ -90,7 +90,7 @@ fn covers(view: View, part: Element, frame: Frame) -> Bool {
   }
 }
 
-test "every arrow is clear of belts, the rope and tags" (level: Level, seed: u64) {
+test "every arrow is clear of belts and the rope" (level: Level, seed: u64) {
   for page in sheets(level, seed) { expect_clear_arrows(View(page)) }
 }
 
@@ -101,68 +101,10 @@ test "an arrow isn't squeezed between the runs of a crossed belt" {
 // Belts are as dark as arrows, so a head that's on one can hardly be told from a tail.
 fn expect_clear_arrows(view: View) {
   cords = cord_dots(view)
-  tags = view.picture.filter(part => part.classes.has("tag"))
   for part in view.picture {
     if not part.is_any(["head", "shaft"]) { continue }
     expect part.dots().all(dot => cords.all(cord => (cord - dot).length() >= 5))
-    expect not tags.any(tag => part.dots()
-      .any(dot => covers(view, tag, Frame { low: dot, high: dot })))
   }
-}
-
-test "a tag covers only teeth, belts, the rope and its own rim" (level: Level, seed: u64) {
-  question = Question(level, seed)
-  for notation in Notation.all { expect_harmless_tags(key_sheet(question, notation)) }
-}
-
-test "a tag that's short of room covers no more than any other may" {
-  (level, seed) = each(cases.crowded)
-  expect_harmless_tags(key_sheet(Question(level, seed), each(Notation.all)))
-}
-
-// A tag has round ends, so it's all that's within half its height of this level line.
-fn spine(tag: Element) -> Frame {
-  half = Vec2 { x: 1.0, y: 1.0 } * half_height(tag)
-  Frame { low: tag.points[0] + half, high: tag.points[1] - half }
-}
-
-fn half_height(tag: Element) -> F64 { (tag.points[1].y - tag.points[0].y) / 2 }
-
-fn expect_harmless_tags(page: Str) {
-  view = View(page)
-  for at, tag in view.picture {
-    if not tag.classes.has("tag") { continue }
-    axle = view.picture[at + 1].words.cut(':').0
-    hub = elements(page, "letter").first_where(letter => letter.words == axle) else panic("no axle")
-    for other, part in view.picture {
-      if other == at or other == at + 1 { continue }
-      if part.is_any(["belt", "belt-edge", "wrap", "rope", "twist"]) { continue }
-
-      // A tag sits on its own pulley's rim, no deeper than it would among a gear's teeth.
-      is_own_rim = part.is_any(["pulley", "groove"]) and part.points[0] == hub.points[0]
-      allowed = if is_own_rim { 13.5 } else { 0.0 }
-
-      // A sheet's lengths are rounded to hundredths.
-      expect distance_to_ink(view, spine(tag), part) + allowed >= half_height(tag) - 0.02
-    }
-  }
-}
-
-// A wheel counts up to the roots of its teeth, and a line as wide as it's drawn.
-fn distance_to_ink(view: View, from: Frame, part: Element) -> F64 {
-  if part.tag == "text" { return from.distance(view.frame(part)) }
-  if part.classes.has("tag") { return from.distance(spine(part)) - half_height(part) }
-  if part.is_any(["gear", "pulley"]) {
-    center = Vec2 { x: part.points.sum(point => point.x), y: part.points.sum(point => point.y) }
-      / F64(part.points.size)
-    root = part.radius + (part.points[0] - center).length()
-    return (from.nearest(center) - center).length() - root
-  }
-
-  path = if part.tag == "polyline" { part.points } else { part.points + [part.points[0]] }
-  gaps = Element { ..part, points: path }.dots().map(dot => (from.nearest(dot) - dot).length())
-  line_width = view.style(part, "stroke-width")?.to_float() else panic("a line has no width")
-  (gaps.min_by(gap => gap) else panic("a line has dots")) - part.radius - line_width / 2
 }
 
 test "nothing hides a wheel, a belt or the bucket" (level: Level, seed: u64) {
@@ -191,7 +133,7 @@ fn expect_back_to_front(view: View) {
 fn expect_clear_bucket(page: Str) {
   view = View(page)
   wheels = apprentice.study(page).wheels
-  others = view.picture.filter(part => part.is_any(["belt", "motor", "tag"]))
+  others = view.picture.filter(part => part.is_any(["belt", "motor"]))
   expect not elements(page, "bucket").is_empty()
   for bucket in elements(page, "bucket") {
     frame = view.frame(bucket)
