@@ -49,6 +49,8 @@ pub const crowded: List<(Level, u64)> = [
   (:hard, 23795),    // the same
   (:hard, 23501),    // under the bucket's sloping side
   (:hard, 583),      // among gears
+  (:hard, 26735),    // with less than a pixel to spare on its rim
   (:hard, 6752),     // with no room on its rim
   (:hard, 38126),    // the same
+  (:hard, 504123),   // the farthest from its rim that was found
 ]

@@ -56,8 +56,7 @@ fn expect_marks(key: Str, wheels: [Wheel], speeds: Map<Text, Ratio>, in_decimals
   }
 }
 
-// Each wheel has the color that the legend gives its direction, and so does its tag. That's on its
-// rim, unless it's hemmed in.
+// Each wheel has the color that the legend gives its direction, and so does its tag.
 fn expect_colors(key: Str, wheels: [Wheel], speeds: Map<Text, Ratio>) {
   expect words(key, "note")[0]
     .starts_with("Blue wheels turn clockwise, and orange ones anticlockwise.")
@@ -70,23 +69,8 @@ fn expect_colors(key: Str, wheels: [Wheel], speeds: Map<Text, Ratio>) {
   expect labels.size == speeds.size
   for at, tag in elements(key, "tag") {
     axle = labels[at].words.cut(':').0
-    frame = view.frame(tag)
     expect view.color(tag, "fill") == legend_color(speeds, axle)
-    expect frame.holds(view.frame(labels[at]))
-    expect wheels.any(wheel => {
-      leeway = if is_hemmed_in(wheel, wheels) { 100.0 } else { 0.0 }
-      wheel.axle == axle and wheel.beyond_rim(frame.nearest(wheel.center)) < leeway
-    })
   }
-}
-
-// A gear has things on three sides, less than a tag's length away. The motor's arrow counts as one.
-fn is_hemmed_in(wheel: Wheel, wheels: [Wheel]) -> Bool {
-  near = wheels.filter(
-    other => other.axle != wheel.axle and wheel.beyond_rim(other.center) - other.radius < 90
-  )
-  wheel.is_gear()
-    and Set.of(near.map(other => other.axle)).size >= if wheel.axle == "A" { 2 } else { 3 }
 }
 
 fn legend_color(speeds: Map<Text, Ratio>, axle: Str) -> Color {

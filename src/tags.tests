@@ -1,6 +1,8 @@
 // Where a key's tags are, and what they cover. These go by the SVG alone, and not by the shapes
 // that the search for their places used.
+import math { tau }
 import vectors { Vec2 }
+import ./apprentice { Wheel }
 import ./browser { Element, Frame, View }
 import ./cases
 import ./fraction { Notation }
@@ -8,11 +10,11 @@ import ./key { key_sheet }
 import ./levels { Level }
 import ./question { Question }
 
-test "a tag covers only teeth, belts, the rope and its own rim" (level: Level, seed: u64) {
+test "a tag is on its rim, and covers only teeth, belts and the rope" (level: Level, seed: u64) {
   expect_well_placed_tags(Question(level, seed))
 }
 
-test "a tag that's short of room covers no more than any other may" {
+test "on a crowded key, a tag spoils nothing, and leaves its rim only if that has no room" {
   (level, seed) = each(cases.crowded)
   expect_well_placed_tags(Question(level, seed))
 }
@@ -23,24 +25,46 @@ const rounding = 0.02
 // A tag sits on its own pulley's rim, no deeper than it would among a gear's teeth.
 const pulley_edge = 13.5
 
+// A place has room for a tag if it would stand this far from all that it mustn't cover.
+const clearance = 3.0
+
+// How far a tag may be from a rim that has no room.
+const farthest = 100.0
+
 fn expect_well_placed_tags(question: Question) {
   for notation in Notation.all {
-    view = View(key_sheet(question, notation))
-    for at, part in view.picture {
-      if not part.classes.has("tag") { continue }
+    page = key_sheet(question, notation)
+    (view, wheels) = (View(page), apprentice.study(page).wheels)
+    for at, box in view.picture {
+      if not box.classes.has("tag") { continue }
 
       // A tag's words are drawn just after it.
-      hub = hub_of(view, view.picture[at + 1].words.cut(':').0)
-      others = view.picture[..at] + view.picture[at + 2..]
-      expect spoiled_by(drawn_tag(part), hub, view, others).map(other => other.classes) == []
+      label = view.picture[at + 1]
+      expect label.classes.has("speed") and view.frame(box).holds(view.frame(label))
+
+      // An axle's largest wheel is drawn first.
+      wheel = wheels.first_where(drawn => drawn.axle == label.words.cut(':').0)
+        else panic("a tag names no axle")
+      (tag, others) = (drawn_tag(box), view.picture[..at] + view.picture[at + 2..])
+      expect others.filter(part => tag.spoils(view, part, wheel)).map(part => part.classes) == []
+
+      if tag.beyond_rim(wheel) >= 0 {
+        expect wheel.is_gear() and tag.beyond_rim(wheel) < farthest
+        expect room_on_rim(view, tag, wheel, others) is none
+      }
     }
   }
 }
 
-fn hub_of(view: View, axle: Str) -> Vec2<F64> {
-  letter = view.picture.first_where(part => part.classes.has("letter") and part.words == axle)
-    else panic("a tag names no axle")
-  letter.points[0]
+// Slides a tag round its wheel a degree at a time, just touching it, to look for a clear place.
+fn room_on_rim(view: View, tag: DrawnTag, wheel: Wheel, others: [Element]) -> Frame? {
+  for degrees in 0..360 {
+    spine = tag.spine_on_rim(wheel, F64(degrees) * tau / 360)
+    padded = DrawnTag { spine, radius: tag.radius + clearance }
+    if not others.any(part => padded.spoils(view, part, wheel)) { return spine }
+  }
+
+  none
 }
 
 // A tag has round ends, so it's all that's within `radius` of a level line.
@@ -52,17 +76,28 @@ fn drawn_tag(box: Element) -> DrawnTag {
   DrawnTag { spine: Frame { low: box.points[0] + inset, high: box.points[1] - inset }, radius }
 }
 
-// The parts that the tag of the axle at `hub` covers, and mustn't.
-fn spoiled_by(tag: DrawnTag, hub: Vec2<F64>, view: View, parts: [Element]) -> List<Element> {
-  parts.filter(part => {
-    if part.is_any(["belt", "belt-edge", "wrap", "rope", "twist"]) { return false }
-    is_own_pulley = part.is_any(["pulley", "groove"]) and part.points[0] == hub
-    edge = if is_own_pulley { pulley_edge } else { 0.0 }
+// This is negative if the tag overlaps the wheel, or its teeth.
+fn DrawnTag.beyond_rim(self, wheel: Wheel) -> F64 {
+  wheel.beyond_rim(@spine.nearest(wheel.center)) - @radius
+}
 
-    // A tag may just touch a wheel or an arrow, but never words.
-    slack = if part.tag == "text" { 0.0 } else { rounding }
-    distance_to_ink(view, tag.spine, part) + edge + slack < tag.radius
-  })
+// Where its spine would be if one end touched the rim at this angle, and the other pointed away.
+fn DrawnTag.spine_on_rim(self, wheel: Wheel, angle: F64) -> Frame {
+  near = wheel.center + Vec2 { x: angle.cos(), y: angle.sin() } * (wheel.radius + @radius)
+  length = @spine.high - @spine.low
+  low = if angle.cos() < 0 { near - length } else { near }
+  Frame { low, high: low + length }
+}
+
+// Whether it covers a part that the tag of the wheel `own` mustn't.
+fn DrawnTag.spoils(self, view: View, part: Element, own: Wheel) -> Bool {
+  if part.is_any(["belt", "belt-edge", "wrap", "rope", "twist"]) { return false }
+  is_own_pulley = part.is_any(["pulley", "groove"]) and part.points[0] == own.center
+  edge = if is_own_pulley { pulley_edge } else { 0.0 }
+
+  // A tag may just touch a wheel or an arrow, but never words.
+  slack = if part.tag == "text" { 0.0 } else { rounding }
+  distance_to_ink(view, @spine, part) + edge + slack < @radius
 }
 
 // A wheel counts up to the roots of its teeth, and a line as wide as it's drawn.
