@@ -7,6 +7,7 @@ import ./shapes { Arrow, Capsule, arc, disc, pill, polar, vec }
 import ./train { Speed }
 
 const tag_height = 22.0
+const gap_between_tags = 2.0
 
 // How far an arrow's line keeps from other marks, which leaves a gap beside its barbs.
 const arrow_room = 9.0
@@ -32,32 +33,40 @@ pub fn turn_arrow(machine: Machine, seat: Seat, speed: Speed) -> Arrow {
 
 // A tag for each axle, wide enough for its words. Earlier axles have the first choice of places.
 pub fn speed_tags(machine: Machine, turn_arrows: [Arrow], words: [Text]) -> List<Capsule> {
-  var spared = never_covered(machine, turn_arrows)
+  protected = protected_parts(machine, turn_arrows)
   var tags = List<Capsule>()
   for axle, text in words {
-    tag = place_tag(machine, axle, 16 + 8 * F64(text.size), tags, spared)
-    tags.push(tag)
-    spared.push(tag.grown(2))
+    width = 16 + 8 * F64(text.size)
+    tags.push(place_tag(machine, axle, width, protected, tags))
   }
 
   tags
 }
 
-// All that a tag has to keep off, which leaves it the teeth, the belts and the rope. Each shape has
-// room for the width of its lines, or for its words in DejaVu Sans.
-fn never_covered(machine: Machine, turn_arrows: [Arrow]) -> List<Capsule> {
-  var all = drawing.motor_arrow(machine).outline(3)
-  all.push(pill(layout.motor_sign(machine).label.middle(), 116, 52))
-  for arrow in turn_arrows { all += arrow.outline(2) }
+// A shape that tags have to keep off. If it's the rim of an axle's main pulley, which has no teeth
+// for a tag to sit on, that axle's own tag is excused.
+data Protected { shape: Capsule, rim_of: Size? = none }
+
+// These leave a tag the teeth, the belts and the rope. Each shape has room for the width of its
+// lines, or for its words in DejaVu Sans.
+fn protected_parts(machine: Machine, turn_arrows: [Arrow]) -> List<Protected> {
+  var details = drawing.motor_arrow(machine).outline(3)
+  details.push(pill(layout.motor_sign(machine).label.middle(), 116, 52))
+  for arrow in turn_arrows { details += arrow.outline(2) }
+  if machine.rope is some(side) { details.push(layout.hoist(machine, side).bucket.grown(2)) }
+
+  var wheels = List<Protected>()
   for seat in machine.seats() {
     face = layout.face(machine, seat)
-    all.push(disc(face.center, face.outer))
-    all.push(disc(face.center, face.inner + 2))
-    all.push(pill(drawing.label_place(machine, seat), 38, 16))
+    details.push(disc(face.center, face.inner + 2))
+    details.push(pill(drawing.label_place(machine, seat), 38, 16))
+
+    is_main_pulley = not seat.is_front and machine.axles[seat.axle].kind is :pulley
+    rim_of: Size? = if is_main_pulley { seat.axle } else { none }
+    wheels.push(Protected { shape: disc(face.center, face.outer), rim_of })
   }
 
-  if machine.rope is some(side) { all.push(layout.hoist(machine, side).bucket.grown(2)) }
-  all
+  wheels + details.map(shape => Protected { shape })
 }
 
 // Puts a tag on its wheel's rim, where it has the most room, or else as near to the rim as it can.
@@ -65,20 +74,23 @@ fn place_tag(
   machine: Machine,
   axle: Size,
   width: F64,
-  tags: [Capsule],
-  spared: [Capsule],
+  protected: [Protected],
+  earlier_tags: [Capsule],
 ) -> Capsule {
-  // However crowded the key is, a tag overlaps nothing that's spared, but its own pulley's rim.
-  claim every shape in spared {
-    shape == outline(machine.axles[axle]) or shape.gap(result) >= 0
-  }
+  // However crowded the key is, a tag overlaps no protected part but its own pulley's rim, and
+  // stands clear of every earlier tag.
+  claim every part in protected { part.rim_of == axle or part.shape.gap(result) >= 0 }
+  claim every tag in earlier_tags { tag.grown(gap_between_tags).gap(result) >= 0 }
 
-  wheel = outline(machine.axles[axle])
-  obstacles = layout.all_shapes(machine).filter(shape => shape != wheel) + tags
+  var neighbors = machine.axles.map(outline)
+  wheel = neighbors.remove(axle)
+  obstacles = neighbors + layout.fitting_shapes(machine) + earlier_tags
   var places = places_around(wheel.grown(8), width, 48), reach = 4.0
   loop {
     for place in places.sorted_by(place => -elbow_room(place, obstacles)) {
-      if spared.all(shape => shape == wheel or shape.gap(place) >= 0) { return place }
+      is_free = protected.all(part => part.rim_of == axle or part.shape.gap(place) >= 0)
+        and earlier_tags.all(tag => tag.grown(gap_between_tags).gap(place) >= 0)
+      if is_free { return place }
     }
 
     // In a crowd, it looks more closely, from deep among the teeth outward.
