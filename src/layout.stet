@@ -9,6 +9,13 @@ pub const drum_radius = 24.0
 pub const belt_width = 4.0
 pub const bucket_radius = 36.0
 
+// The room that a machine leaves for the motor's words, and for a wheel's size. These help to
+// decide which machines are kept, so changing them would change the machines that numbers make.
+pub const motor_label_width = 76.0
+pub const motor_label_height = 44.0
+pub const size_label_width = 28.0
+pub const size_label_height = 12.0
+
 // The gap between two teeth is a little deeper than a tooth is high.
 const gap_depth = 7.5
 
@@ -52,7 +59,7 @@ pub fn motor_sign(machine: Machine) -> MotorSign {
   wheel = outline(machine.axles[driver])
   MotorSign {
     arrow_radius: wheel.radius + 16,
-    label: pill(wheel.from - vec(wheel.radius + 64, 0), 76, 44),
+    label: pill(wheel.from - vec(wheel.radius + 64, 0), motor_label_width, motor_label_height),
   }
 }
 
@@ -110,7 +117,7 @@ pub fn face(machine: Machine, seat: Seat) -> Face {
   Face { center: center(axle), inner, outer }
 }
 
-pub fn label_shape(place: Vec) -> Capsule { pill(place, 28, 12) }
+pub fn label_shape(place: Vec) -> Capsule { pill(place, size_label_width, size_label_height) }
 
 // Where a wheel's size is printed: below or above the hub if it can, clear of belts and rope.
 pub fn label_angle(machine: Machine, seat: Seat) -> F64? {

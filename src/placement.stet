@@ -47,11 +47,10 @@ pub fn speed_tags(machine: Machine, turn_arrows: [Arrow], words: [Text]) -> List
 // for a tag to sit on, that axle's own tag is excused.
 data Protected { shape: Capsule, rim_of: Size? = none }
 
-// These leave a tag the teeth, the belts and the rope. Each shape has room for the width of its
-// lines, or for its words in DejaVu Sans.
+// Everything but the teeth, the belts and the rope. Each shape has room for the width of its lines.
 fn protected_parts(machine: Machine, turn_arrows: [Arrow]) -> List<Protected> {
   var details = drawing.motor_arrow(machine).outline(3)
-  details.push(pill(layout.motor_sign(machine).label.middle(), 116, 52))
+  details.push(padded_motor_label(machine))
   for arrow in turn_arrows { details += arrow.outline(2) }
   if machine.rope is some(side) { details.push(layout.hoist(machine, side).bucket.grown(2)) }
 
@@ -59,7 +58,7 @@ fn protected_parts(machine: Machine, turn_arrows: [Arrow]) -> List<Protected> {
   for seat in machine.seats() {
     face = layout.face(machine, seat)
     details.push(disc(face.center, face.inner + 2))
-    details.push(pill(drawing.label_place(machine, seat), 38, 16))
+    details.push(padded_size_label(machine, seat))
 
     is_main_pulley = not seat.is_front and machine.axles[seat.axle].kind is :pulley
     rim_of: Size? = if is_main_pulley { seat.axle } else { none }
@@ -67,6 +66,18 @@ fn protected_parts(machine: Machine, turn_arrows: [Arrow]) -> List<Protected> {
   }
 
   wheels + details.map(shape => Protected { shape })
+}
+
+// In DejaVu Sans, the corners of a label's words stick out of the shape that the layout gives it.
+// That shape can't grow, so tags keep off a larger one.
+fn padded_motor_label(machine: Machine) -> Capsule {
+  middle = layout.motor_sign(machine).label.middle()
+  pill(middle, layout.motor_label_width + 40, layout.motor_label_height + 8)
+}
+
+fn padded_size_label(machine: Machine, seat: Seat) -> Capsule {
+  middle = drawing.label_place(machine, seat)
+  pill(middle, layout.size_label_width + 10, layout.size_label_height + 4)
 }
 
 // Puts a tag on its wheel's rim, where it has the most room, or else as near to the rim as it can.
