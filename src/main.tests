@@ -4,6 +4,12 @@ import ./browser
 
 fn with_tool(scene: fn()) { scenarios.run(main, autostart: false, scene) }
 
+fn expect_error(arguments: Str, exit_code: Int, words: Str) {
+  ran = run_command(arguments)
+  expect ran.exit_code == exit_code and ran.stdout == ""
+  expect ran.stderr.contains(words)
+}
+
 test "prints or saves the question" with scenarios {
   with_tool(() => {
     expect run_command("--seed 7") == CommandResult { stdout: question_sheet(Question(:medium, 7)) }
@@ -46,11 +52,11 @@ test "there's no question if its key can't be saved" with scenarios {
 
 test "the key never takes the question's place" with scenarios {
   with_tool(() => {
-    expect run_command("-s 7 -o q.svg -k ./q.svg").exit_code == 2
+    expect_error("-s 7 -o q.svg -k ./q.svg", 2, "name the same file")
     expect read_file("q.svg") is none
 
     write_file("q.svg", "earlier")
-    expect run_command("-s 7 -o q.svg -k q.svg").stderr.contains("name the same file")
+    expect_error("-s 7 -o q.svg -k q.svg", 2, "name the same file")
     expect read_file("q.svg") == "earlier"
   })
 }
@@ -74,12 +80,6 @@ test "prints or saves a paper" with scenarios {
     expect run_command("--paper 3 -s 7 -l mixed -o paper.html") == CommandResult {}
     expect read_file("paper.html") == question_booklet(Paper(:mixed, 7, 3))
   })
-}
-
-fn expect_error(arguments: Str, exit_code: Int, words: Str) {
-  ran = run_command(arguments)
-  expect ran.exit_code == exit_code and ran.stdout == ""
-  expect ran.stderr.contains(words)
 }
 
 test "refuses a paper that can't be made, and saves nothing" with scenarios {
@@ -120,101 +120,165 @@ fn mark(options: Str, answers: [u8]) -> CommandResult {
   run_command("{options} --mark answers.txt")
 }
 
+data Marking { options: Text, written: Text, report: List<Text> }
+
+const markings: List<Marking> = [
+  Marking {
+    options: "--paper 3 --seed 100 --level hard",
+    written: "1 rises 120\n2 rises 13 1/2\n3 falls 40\n",
+    report: [
+      "1: 2 of 2",
+      "2: 1 of 2, answer: falls 27/2 rpm",
+      "3: 0 of 2, answer: jammed",
+      "Score: 3 of 6",
+    ],
+  },
+
+  // A mixed paper, from an untidy file.
+  Marking {
+    options: "--paper 5 --seed 100 --level mixed",
+    written: "5 jammed 0\r\n\r\n  3\tFALLS  75.00 RPM\r\n1 Jammed\r\n4 rises 108/2 rpm\r\n2 jammed 12",
+    report: [
+      "1: 2 of 2",
+      "2: 1 of 2, answer: jammed",
+      "3: 2 of 2",
+      "4: 2 of 2",
+      "5: 2 of 2",
+      "Score: 9 of 10",
+    ],
+  },
+
+  // Oddly written numbers are accepted, and a wrong word can still have the right speed.
+  Marking {
+    options: "--paper 3 --seed 100 --level hard",
+    written: "\u{feff}01 rises 0120rpm\n2 falls 12 3/2\n3 rises 0\n",
+    report: ["1: 2 of 2", "2: 2 of 2", "3: 1 of 2, answer: jammed", "Score: 5 of 6"],
+  },
+
+  // A missing line, a missing speed and a rounded one earn nothing.
+  Marking {
+    options: "--paper 4 --seed 108 --level hard",
+    written: "2 falls 41.666666666666666666666666666667\n3 falls\n4 falls 13 1/3\n",
+    report: [
+      "1: 0 of 2, answer: rises 64 rpm",
+      "2: 1 of 2, answer: falls 125/3 rpm",
+      "3: 1 of 2, answer: falls 125 rpm",
+      "4: 2 of 2",
+      "Score: 4 of 8",
+    ],
+  },
+
+  // An empty file gets every answer, on a mixed paper and on the one with the largest numbers.
+  Marking {
+    options: "--paper 4 --seed 7 --level mixed",
+    written: "",
+    report: [
+      "1: 0 of 2, answer: rises 4 rpm",
+      "2: 0 of 2, answer: rises 120 rpm",
+      "3: 0 of 2, answer: jammed",
+      "4: 0 of 2, answer: rises 25/2 rpm",
+      "Score: 0 of 8",
+    ],
+  },
+  Marking {
+    options: "--paper 2 --seed 18446744073709551614 --level medium",
+    written: "",
+    report: ["1: 0 of 2, answer: falls 96 rpm", "2: 0 of 2, answer: jammed", "Score: 0 of 4"],
+  },
+
+  // With --decimal, the answers are decimals, and still nothing is rounded.
+  Marking {
+    options: "--paper 3 --seed 100 --level hard --decimal",
+    written: "1 rises 120\n2 rises 13 1/2\n3 falls 40\n",
+    report: [
+      "1: 2 of 2",
+      "2: 1 of 2, answer: falls 13.5 rpm",
+      "3: 0 of 2, answer: jammed",
+      "Score: 3 of 6",
+    ],
+  },
+  Marking {
+    options: "--paper 2 --seed 130 --level hard --decimal",
+    written: "1 falls 93.751\n2 rises 135/2\n",
+    report: ["1: 1 of 2, answer: falls 93.75 rpm", "2: 2 of 2", "Score: 3 of 4"],
+  },
+  Marking {
+    options: "--paper 3 --seed 102 --level medium --decimal",
+    written: "",
+    report: [
+      "1: 0 of 2, answer: falls 75 rpm",
+      "2: 0 of 2, answer: rises 54 rpm",
+      "3: 0 of 2, answer: rises 50 rpm",
+      "Score: 0 of 6",
+    ],
+  },
+  Marking {
+    options: "--paper 2 --seed 108 -l hard --decimal",
+    written: "2 falls 41.67\n",
+    report: [
+      "1: 0 of 2, answer: rises 64 rpm",
+      "2: 1 of 2, answer: falls 125/3 rpm",
+      "Score: 1 of 4",
+    ],
+  },
+  Marking {
+    options: "--paper 1 --seed 109 --level hard --decimal",
+    written: "1 falls 41.67\n",
+    report: ["1: 1 of 2, answer: falls 125/3 rpm", "Score: 1 of 2"],
+  },
+]
+
 test "marks a paper, and gives the answer wherever a mark was lost" with scenarios {
+  Marking { options, written, report } = each(markings)
   with_tool(() => {
-    written = "1 rises 120\n2 rises 13 1/2\n3 falls 40\n"
-    stdout = """
-      1: 2 of 2
-      2: 1 of 2, answer: falls 27/2 rpm
-      3: 0 of 2, answer: jammed
-      Score: 3 of 6
-
-      """
-    expect mark("--paper 3 --seed 100 --level hard", written) == CommandResult { stdout }
-  })
-}
-
-test "marks a mixed paper from an untidy file" with scenarios {
-  with_tool(() => {
-    written =
-      "5 jammed 0\r\n\r\n  3\tFALLS  75.00 RPM\r\n1 Jammed\r\n4 rises 108/2 rpm\r\n2 jammed 12"
-    stdout = """
-      1: 2 of 2
-      2: 1 of 2, answer: jammed
-      3: 2 of 2
-      4: 2 of 2
-      5: 2 of 2
-      Score: 9 of 10
-
-      """
-    expect mark("--paper 5 --seed 100 --level mixed", written) == CommandResult { stdout }
-  })
-}
-
-test "a missing line, a missing speed and a rounded one earn nothing" with scenarios {
-  with_tool(() => {
-    written = "2 falls 41.666666666666666666666666666667\n3 falls\n4 falls 13 1/3\n"
-    stdout = """
-      1: 0 of 2, answer: rises 64 rpm
-      2: 1 of 2, answer: falls 125/3 rpm
-      3: 1 of 2, answer: falls 125 rpm
-      4: 2 of 2
-      Score: 4 of 8
-
-      """
-    expect mark("--paper 4 --seed 108 --level hard", written) == CommandResult { stdout }
-  })
-}
-
-test "marks an empty file, on the paper with the largest numbers" with scenarios {
-  with_tool(() => {
-    written = ""
-    stdout = """
-      1: 0 of 2, answer: falls 96 rpm
-      2: 0 of 2, answer: jammed
-      Score: 0 of 4
-
-      """
-    expect mark("--paper 2 --seed 18446744073709551614 --level medium", written)
-      == CommandResult { stdout }
+    expect mark(options, written) == CommandResult { stdout: report.join("\n") + "\n" }
   })
 }
 
 test "a file that can't be marked gets only an error" with scenarios {
   with_tool(() => {
-    options = "--paper 3 --seed 100 --level easy"
-    expect_error("{options} --mark missing.txt", 1, "missing.txt")
-    expect mark(options, "1 jammed\n\n1 rises 60\n2 falls 5/0\n") == CommandResult {
-      exit_code: 1,
-      stderr: "wheel: line 3: an earlier line answers the same page\n",
-    }
+    easy = "--paper 3 --seed 100 --level easy"
+    expect_error("{easy} --mark missing.txt", 1, "missing.txt")
+    expect mark(easy, "1 jammed\n\n1 rises 60\n2 falls 5/0\n")
+      == bad_line(3, "an earlier line answers the same page")
 
     // This is 13½ in Windows-1252.
-    expect mark(options, concat(["1 jammed\n2 falls 13", [0xbd]])) == CommandResult {
-      exit_code: 1,
-      stderr: "wheel: line 2: expected a speed such as 40, 27/2, 13 1/2 or 13.5\n",
-    }
+    bad_speed = "expected a speed such as 40, 27/2, 13 1/2 or 13.5"
+    expect mark(easy, concat(["1 jammed\n2 falls 13", [0xbd]])) == bad_line(2, bad_speed)
+
+    hard = "--paper 3 --seed 100 --level hard"
+    expect mark(hard, "1 rises 120\n2 falls 27 / 2\n") == bad_line(2, bad_speed)
+    expect mark(hard, "3 jammed 0/0\n") == bad_line(1, "the speed divides by zero")
+    expect mark(hard, "3 jammed\n4 rises 60\n") == bad_line(2, "the paper has no such page")
   })
 }
 
-test "marking needs a paper and its seed, and saves nothing" with scenarios {
-  with_tool(() => {
-    write_file("answers.txt", "1 jammed\n")
-    expect_error("--paper 3 --mark answers.txt", 2, "--seed")
-    expect_error("--seed 3 --mark answers.txt", 2, "--paper")
-    for option in ["--out", "--key"] {
-      expect_error("--paper 3 --seed 3 --level easy --mark answers.txt {option} new", 2, option)
-      expect read_file("new") is none
-    }
-  })
+fn bad_line(number: Int, message: Str) -> CommandResult {
+  CommandResult { exit_code: 1, stderr: "wheel: line {number}: {message}\n" }
 }
 
-test "marking needs a level, whether or not the answers can be read" with scenarios {
+test "marking needs a paper, a seed and a level, whether or not the answers can be read"
+    with scenarios {
+  arguments = each(
+    "--seed 3 --mark answers.txt",
+    "--paper 3 --mark answers.txt",
+    "--paper 3 --seed 100 --mark answers.txt",
+    "--paper 3 --seed 100 --decimal --mark missing.txt",
+    "--paper 2 --seed 18446744073709551614 --mark answers.txt",
+  )
   with_tool(() => {
     write_file("answers.txt", "1 rises 120\n2 falls 13.5\n3 jammed\n")
-    expect_error("--paper 3 --seed 100 --mark answers.txt", 2, "--level")
-    expect_error("--paper 3 --seed 100 --decimal --mark missing.txt", 2, "--level")
-    expect_error("--paper 2 --seed 18446744073709551614 --mark answers.txt", 2, "--level")
+    expect_error(arguments, 2, "--mark needs --paper, --seed and --level")
+  })
+}
+
+test "marking refuses --out and --key, and saves nothing" with scenarios {
+  options = each("--paper 3 --seed 3 --level easy", "--paper 3 --seed 100 --level hard")
+  saving = each("--out", "--key")
+  with_tool(() => {
+    write_file("answers.txt", "3 jammed\n")
+    expect_error("{options} --mark answers.txt {saving} new", 2, saving)
+    expect read_file("new") is none
   })
 }
 
@@ -242,39 +306,6 @@ test "right answers get full marks or a refusal, whichever of a page's options a
       expect ran.exit_code == 2 and ran.stdout == ""
       expect forgotten.all(name => ran.stderr.contains(name))
     }
-  })
-}
-
-test "marking gives its answers as decimals, and still rounds nothing" with scenarios {
-  (options, written, stdout) = each(
-    (
-      "--paper 3 --seed 100 --level hard",
-      "1 rises 120\n2 rises 13 1/2\n3 falls 40\n",
-      "1: 2 of 2\n2: 1 of 2, answer: falls 13.5 rpm\n3: 0 of 2, answer: jammed\nScore: 3 of 6\n",
-    ),
-    (
-      "--paper 2 --seed 130 --level hard",
-      "1 falls 93.751\n2 rises 135/2\n",
-      "1: 1 of 2, answer: falls 93.75 rpm\n2: 2 of 2\nScore: 3 of 4\n",
-    ),
-    (
-      "--paper 3 --seed 102 --level medium",
-      "",
-      "1: 0 of 2, answer: falls 75 rpm\n2: 0 of 2, answer: rises 54 rpm\n3: 0 of 2, answer: rises 50 rpm\nScore: 0 of 6\n",
-    ),
-    (
-      "--paper 2 --seed 108 -l hard",
-      "2 falls 41.67\n",
-      "1: 0 of 2, answer: rises 64 rpm\n2: 1 of 2, answer: falls 125/3 rpm\nScore: 1 of 4\n",
-    ),
-    (
-      "--paper 1 --seed 109 --level hard",
-      "1 falls 41.67\n",
-      "1: 1 of 2, answer: falls 125/3 rpm\nScore: 1 of 2\n",
-    ),
-  )
-  with_tool(() => {
-    expect mark("{options} --decimal", written) == CommandResult { stdout }
   })
 }
 
