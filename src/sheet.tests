@@ -65,29 +65,30 @@ test "the sheet states the rules that its answer depends on" {
   )
 }
 
-// Each part of the page around the picture, by its style and its words, apart from the number.
-fn wording(level: Level, seed: u64) -> List<(List<Text>, Text)> {
-  View(question_sheet(Question(level, seed))).rest
-    .map(part => (part.classes, part.words.replace("Question {seed} · {level.name}", "")))
-}
-
-test "outside its heading and its picture, every question has the same words" (
+test "every question has the same words around its picture, and none of the key's marks" (
   level: Level,
   seed: u64,
 ) {
-  expect wording(level, seed) == wording(:easy, 0)
+  expect_no_hint(Question(level, seed))
 }
 
-test "a jammed machine's sheet has the same words and colors as any other" {
+test "a sheet gives no hint whether its bucket rises, falls or is jammed" {
   questions = List.filled_by(12, seed => Question(:easy, u64(seed)))
   expect Set.of(questions.map(question => question.outcome())).size == 3
+  for question in questions { expect_no_hint(question) }
+}
 
-  sheets = questions.map(question_sheet)
-  for class in ["title", "note", "choice"] {
-    expect Set.of(sheets.map(page => words(page, class))).size == 1
-  }
+fn expect_no_hint(question: Question) {
+  expect wording(question) == wording(Question(:easy, 0))
 
+  page = question_sheet(question)
   for class in ["clockwise", "anticlockwise", "jammed", "idle", "halo", "turn", "speed", "answer"] {
-    expect sheets.all(page => elements(page, class).is_empty())
+    expect elements(page, class).is_empty()
   }
+}
+
+// Each part of the page around the picture, by its style and its words, apart from the number.
+fn wording(question: Question) -> List<(List<Text>, Text)> {
+  number = "Question {question.seed} · {question.level.name}"
+  View(question_sheet(question)).rest.map(part => (part.classes, part.words.replace(number, "")))
 }
