@@ -65,7 +65,7 @@ pub fn Question.new(level: Level, seed: u64) -> Question {
 // A new plan keeps `jams`, so that the kinds that are harder to build don't become rarer answers.
 fn invent(edit rng: Rng, level: Level, jams: Bool) -> Machine {
   claim flaws.find(result) is none and result.rope is not none
-  claim builder.has_good_numbers(result, level.finest)
+  claim builder.makes_good_sums(result, level.finest)
 
   loop {
     plan = level.plan(edit rng, jams)
