@@ -21,12 +21,17 @@ data Options {
   mark: cli.File?,     // mark the paper's answers in this file, with lines like: 2 falls 27/2
   decimal: Bool,       // write speeds as decimals, such as 13.5, though thirds stay fractions
 }
+  // A default would mark the answers against some other paper.
   where mark is none or (paper is not none and seed is not none and level is not none),
     "--mark needs --paper, --seed and --level",
+    // One question has one level.
     level is not some(:mixed) or paper is not none, "--level mixed needs --paper",
+    // A random seed isn't picked yet, so its upper bound stands in for it.
     has_enough_seeds(seed else random_seeds, paper else 1),
     "the paper's numbers would pass the largest --seed",
+    // Marking saves nothing.
     mark is none or (out is none and key is none), "--mark can't go with --out or --key",
+    // Only a key or a marking has worked-out speeds.
     not decimal or key is not none or mark is not none, "--decimal needs --key or --mark"
 
 Options is cli.Cli {
@@ -41,25 +46,47 @@ Options is cli.Cli {
 // A random number has at most six digits, so that it's easy to copy from the sheet.
 const random_seeds = 1_000_000
 
-data SameFile {}
+fn random_seed() -> u64 { u64(Random.below(random_seeds)) }
+
+const default_level = Difficulty.medium
+
+fn Options.notation(self) -> Notation {
+  if @decimal { :decimals } else { :fractions }
+}
 
 fn run(options: Options) {
-  level = options.level else :medium
-  seed = options.seed else u64(Random.below(random_seeds))
-  notation: Notation = if options.decimal { :decimals } else { :fractions }
-  if options.paper is some(pages) {
-    practice = Paper(level, seed, pages)
-    if options.mark?.path() is some(path) {
-      // Bytes that aren't text make their own line malformed, so that it can be named.
-      io.write_stdout(marking.report(practice, io.read(path).utf8_lossy(), notation))
-    } else {
-      deliver(options, question_booklet(practice), () => key_booklet(practice, notation))
-    }
+  if options.mark?.path() is some(answers_path) {
+    mark_paper(options, answers_path)
+  } else if options.paper is some(pages) {
+    make_paper(options, pages)
   } else {
-    question = Question(only_level(level) else panic("only a paper is mixed"), seed)
-    deliver(options, question_sheet(question), () => key_sheet(question, notation))
+    make_question(options)
   }
 }
+
+fn mark_paper(options: Options, answers_path: Path) {
+  pages = options.paper else panic("--mark comes with --paper")
+  seed = options.seed else panic("--mark comes with --seed")
+  level = options.level else panic("--mark comes with --level")
+  practice = Paper(level, seed, pages)
+
+  // Bytes that aren't text make their own line malformed, so that it can be named.
+  written = io.read(answers_path).utf8_lossy()
+  io.write_stdout(marking.report(practice, written, options.notation()))
+}
+
+fn make_paper(options: Options, pages: PageCount) {
+  practice = Paper(options.level else default_level, options.seed else random_seed(), pages)
+  deliver(options, question_booklet(practice), () => key_booklet(practice, options.notation()))
+}
+
+fn make_question(options: Options) {
+  level = only_level(options.level else default_level) else panic("only a paper is mixed")
+  question = Question(level, options.seed else random_seed())
+  deliver(options, question_sheet(question), () => key_sheet(question, options.notation()))
+}
+
+data SameFile {}
 
 fn deliver(options: Options, questions: Str, make_key: fn() -> Text) {
   out = options.out?.path()
