@@ -2,16 +2,8 @@
 # In a real browser, words keep clear of each other and stay on their page, in both fonts.
 set -eu
 
-browse() {
-  HOME=$PWD timeout 60 chromium --headless --no-sandbox --disable-background-networking \
-    --user-data-dir=profile --dump-dom "$1" 2> browser.log
-}
-
-echo 'One page' > trial.html
-if ! browse trial.html | grep -q 'One page'; then
-  echo "there's no Chromium" > "$SKIP_FILE"
-  exit 0
-fi
+. "$(dirname "$0")/chromium.sh"
+skip_without_chromium
 
 # Takes a paper's options. Each sheet of a paper is the very one that its number makes alone.
 add_paper() {
@@ -55,13 +47,10 @@ document.body.textContent = `\n${faults.join('\n') || 'All clear'}\n`
 END
 
 for font in 'Liberation Sans' 'DejaVu Sans'; do
-  if ! fc-list "$font" | grep -q .; then
-    echo "there's no $font" > "$SKIP_FILE"
-    exit 0
-  fi
+  fc-list "$font" | grep -q . || skip "there's no $font"
 
   style="<style>* { font-family: '$font' !important } section { width: 1120px }</style>"
   sed "s|</head>|$style&|" pages.html > styled.html
-  browse styled.html | sed -n '/<body>/,$p' > faults.txt
+  browse --dump-dom styled.html | sed -n '/<body>/,$p' > faults.txt
   grep -qx 'All clear' faults.txt || { echo "In $font:"; cat faults.txt; exit 1; }
 done

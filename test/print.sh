@@ -2,20 +2,16 @@
 # A real browser prints a paper as one page a question, and its key as one page more.
 set -eu
 
+. "$(dirname "$0")/chromium.sh"
+skip_without_chromium
+
 # Prints a document on a size of paper, and counts the pages. Chromium has no option for the size.
 count_pages() {
   sed "s|</head>|<style>@page { size: $2 }</style>&|" "$1" > sized.html
   rm -f printed.pdf
-  HOME=$PWD timeout 60 chromium --headless --no-sandbox --disable-background-networking \
-    --user-data-dir=profile --print-to-pdf=printed.pdf sized.html > browser.log 2>&1
+  browse --print-to-pdf=printed.pdf sized.html > /dev/null
   grep -ac '/Type /Page$' printed.pdf
 }
-
-echo 'One page' > trial.html
-if [ "$(count_pages trial.html A4)" != 1 ]; then
-  echo "there's no Chromium that can print" > "$SKIP_FILE"
-  exit 0
-fi
 
 expect_pages() {
   for size in A4 letter; do
