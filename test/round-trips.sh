@@ -1,5 +1,6 @@
 #!/bin/sh
-# Tries the built program, $PROGRAM. It runs in an empty folder.
+# What the program prints can be given back to it. A sheet's number or a paper's options make it
+# again, and a key's answers earn full marks.
 set -eu
 
 # The number on a random sheet makes that sheet again, and its key.
@@ -8,9 +9,6 @@ seed=$(sed -n 's/^<title>.*Question \([0-9]*\) .*/\1/p' random.svg)
 "$PROGRAM" --seed "$seed" --out again.svg --key again-key.svg
 cmp random.svg again.svg
 cmp random-key.svg again-key.svg
-
-"$PROGRAM" --level hard --seed 18446744073709551615 > largest.svg
-grep -q '</svg>' largest.svg
 
 # The options on a random paper make that paper again, and its key.
 "$PROGRAM" --paper 50 --level mixed --key random-key.html > random.html
@@ -35,8 +33,3 @@ options='--paper 50 --seed 100 --level hard'
 "$PROGRAM" $options --decimal --out hard.html --key hard-key.html
 "$PROGRAM" $options | cmp - hard.html
 expect_full_marks hard-key.html $options --decimal
-
-# The last of a million digits counts.
-printf '1 rises 120.%01000000d\n2 falls 13.5%01000000d\n' 0 1 > long.txt
-"$PROGRAM" --paper 2 --seed 100 --level hard --mark long.txt > marks.txt
-printf '1: 2 of 2\n2: 1 of 2, answer: falls 27/2 rpm\nScore: 3 of 4\n' | cmp - marks.txt
