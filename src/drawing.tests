@@ -1,4 +1,4 @@
-import ./samples { gear }
+import ./sample_parts { gear }
 
 test "each wheel has its letter and its size, and the motor its speed" {
   machine = Machine { rpm: -45, axles: [gear(0, 0, 12), gear(108, 0, 24)], rope: :left }

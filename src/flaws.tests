@@ -1,5 +1,5 @@
 import ./machine { Belt, Side }
-import ./samples { gear, open_belt, pulley }
+import ./sample_parts { gear, open_belt, pulley }
 
 fn flaw(axles: [Axle], belts: [Belt] = [], rope: Side? = none) -> Flaw? {
   find(Machine { rpm: 60, axles, belts, rope })

@@ -1,6 +1,6 @@
 import ./apprentice { Drive, Ratio, Reading, Wheel }
 import ./browser { Color, View, elements, words }
-import ./cases
+import ./sample_questions
 import ./levels { Level }
 import ./sheet { question_sheet }
 
@@ -10,11 +10,11 @@ test "the key agrees with an apprentice who sees only the question" (level: Leve
 }
 
 test "each kind of key agrees with the apprentice" {
-  expect_agreement(each(cases.all).question(), :fractions)
+  expect_agreement(each(sample_questions.kinds).question(), :fractions)
 }
 
 test "a crowded key agrees with the apprentice" {
-  (level, seed) = each(cases.crowded)
+  (level, seed) = each(sample_questions.crowded)
   expect_agreement(Question(level, seed), each(Notation.all))
 }
 

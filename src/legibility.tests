@@ -3,7 +3,7 @@
 import vectors { Vec2 }
 import ./apprentice
 import ./browser { Element, Frame, View, elements }
-import ./cases
+import ./sample_questions
 import ./fraction { Notation }
 import ./key { key_sheet }
 import ./levels { Level }
@@ -143,7 +143,7 @@ fn expect_clear_bucket(page: Str) {
 }
 
 test "a crowded key's words, arrows and bucket are clear" {
-  (level, seed) = each(cases.crowded)
+  (level, seed) = each(sample_questions.crowded)
   page = key_sheet(Question(level, seed), each(Notation.all))
   expect_clear_writing(View(page))
   expect_clear_arrows(View(page))
@@ -181,7 +181,7 @@ fn turns_back(curve: [Vec2<F64>], start: Vec2<F64>, end: Vec2<F64>, rejoin: Vec2
 }
 
 test "words, belts and arrows stand out from what's behind them, even in gray" {
-  question = each(cases.all).question()
+  question = each(sample_questions.kinds).question()
   page = if each(false, true) { key_sheet(question, :fractions) } else { question_sheet(question) }
   view = View(page)
   pale = ["panel", "gear", "pulley"].flat_map(class => elements(page, class))

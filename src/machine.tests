@@ -1,4 +1,4 @@
-import ./samples { gear, pulley }
+import ./sample_parts { gear, pulley }
 
 test "gears are meshed until there's a clear gap between their teeth" {
   // Each has a pitch radius of 60 pixels, and teeth that reach 66.

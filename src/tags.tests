@@ -4,7 +4,7 @@ import math { tau }
 import vectors { Vec2 }
 import ./apprentice { Wheel }
 import ./browser { Element, Frame, View }
-import ./cases
+import ./sample_questions
 import ./fraction { Notation }
 import ./key { key_sheet }
 import ./levels { Level }
@@ -15,7 +15,7 @@ test "a tag is on its rim, and covers only teeth, belts and the rope" (level: Le
 }
 
 test "on a crowded key, a tag spoils nothing, and leaves its rim only if that has no room" {
-  (level, seed) = each(cases.crowded)
+  (level, seed) = each(sample_questions.crowded)
   expect_well_placed_tags(Question(level, seed))
 }
 

@@ -1,6 +1,6 @@
 import ./apprentice { Drive, Ratio, Reading }
 import ./browser { elements, words }
-import ./cases
+import ./sample_questions
 import ./fraction { Fraction }
 import ./key { key_sheet }
 import ./levels { Level }
@@ -48,7 +48,7 @@ test "an apprentice can follow each line of the printed working" (level: Level, 
 }
 
 test "an apprentice can follow each kind of working" {
-  expect_true_working(each(cases.all).question(), :fractions)
+  expect_true_working(each(sample_questions.kinds).question(), :fractions)
 }
 
 test "an apprentice can follow a working in decimals, with a jam or with thirds" {

@@ -1,4 +1,4 @@
-// Small machines for the tests, laid out in whole pixels.
+// Gears, pulleys and belts from which the tests build small machines, laid out in whole pixels.
 import ./machine { Axle, Belt, Point, Seat, WheelSize, pixel }
 
 pub fn gear(x: Int, y: Int, size: WheelSize) -> Axle {

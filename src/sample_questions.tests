@@ -4,9 +4,9 @@ import ./machine { Side }
 import ./question { Outcome, Question }
 
 // The kinds of key.
-pub type Case = moves(Outcome, rope: Side) | jammed_ring | jammed_belt(is_followed_backward: Bool)
+pub type Kind = moves(Outcome, rope: Side) | jammed_ring | jammed_belt(is_followed_backward: Bool)
 
-pub const all: List<Case> = [
+pub const kinds: List<Kind> = [
   :moves(:rises, :left),
   :moves(:rises, :right),
   :moves(:falls, :left),
@@ -16,7 +16,7 @@ pub const all: List<Case> = [
   :jammed_belt(true),
 ]
 
-pub fn Case.question(self) -> Question {
+pub fn Kind.question(self) -> Question {
   for seed in 0..200 {
     candidate = Question(:medium, u64(seed))
     if @fits(candidate) { return candidate }
@@ -25,7 +25,7 @@ pub fn Case.question(self) -> Question {
   panic("one kind of question is hardly ever made")
 }
 
-fn Case.fits(self, candidate: Question) -> Bool {
+fn Kind.fits(self, candidate: Question) -> Bool {
   match (self, candidate.verdict) {
     (:moves(outcome, rope), _) => candidate.outcome() == outcome and candidate.rope() == rope
     (:jammed_ring, :jammed(jam)) => jam.round.all(link => link.coupling is :mesh)
