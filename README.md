@@ -102,7 +102,7 @@ The program checks its own work in four ways. It's proved that no question skips
 1. The loop that's blamed for a jam is made of the machine's own connections, is driven by the motor, and comes back to its first axle with a different motion. If this check fails, the command stops with no sheet.
 2. The speeds of a machine that turns, and those on the way round a jammed loop, are whole, or at `hard` no finer than quarters. In a machine that turns, they're between 4 and 600 rpm. A machine that fails is thrown away.
 3. Meshed gears sit at the right distance with their teeth in step, and other wheels stand clearly apart. The straight runs of belts, the rope and the bucket keep clear of each other and of other axles' wheels, and every size has room to be printed. A machine that fails is thrown away.
-4. A place for a key's tag overlaps no earlier tag, and nothing on a list of shapes to keep off. A place that fails is passed over.
+4. A place for a key's tag overlaps no earlier tag, and nothing on a list of shapes to keep off, apart from its own pulley. A place that fails is passed over.
 
 ### What is only tested
 
